@@ -1,0 +1,14 @@
+# Notes
+
+## Open questions
+- **Should `Arena` also take states that aren't ordered?** SPEC.md asks for any ordered type, and that
+  is what it takes, floats included. But Stet doesn't order variants or optionals, so a state has to
+  say whose turn it is with a Bool or a number, and not with a `Player`.
+
+## Rules that must always hold
+1. Every state has exactly one winner.
+2. If I start anywhere in my winning region and follow my strategy, nobody can beat me.
+3. The checker never accepts a strategy that can be beaten from the states that I claim for it.
+4. The checker accepts every solution that the solver produces, and any other strategy that wins.
+5. The game that's solved is the one that I described: no state or move is dropped or made up.
+6. Once my states are indexed, reachability and safety take linear time.

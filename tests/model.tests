@@ -1,0 +1,78 @@
+// A slow model of small games, which decides by playing them out. It's written from the rules, and
+// uses nothing of the package's but its names for the players.
+
+import games { Arena, Game, Player }
+import random
+
+pub type Goal = reachability | safety
+
+// A label of 0 marks a target, or an unsafe state.
+pub data State { owner: Player, label: Int, moves: List<Int> }
+
+pub data Model { goal: Goal, states: List<State> }
+
+// A move for each state, if there is one.
+pub type Choices = List<Int?>
+
+// Returns a game that may have dead ends, self-loops and repeated moves.
+pub fn Model.random(edit rng: random.Rng, goal: Goal, size: Size) -> Model {
+  states = List.filled_by(size, _ => State {
+    owner: Player.all[rng.below(2)],
+    label: rng.below(7) - 2,
+    moves: List.filled_by(
+      if rng.below(12) == 0 { 0 } else { 1 + rng.below(3) },
+      _ => rng.below(size),
+    ),
+  })
+
+  Model { goal, states }
+}
+
+// The same game, for the package to solve.
+pub fn Model.game(self) -> Game<Int> {
+  numbers = List.filled_by(@states.size, state => state)
+  arena = Arena<Int>.new(numbers, state => @states[state].owner, state => @states[state].moves)
+  match @goal {
+    :reachability => arena.reachability(state => @states[state].label == 0)
+    :safety => arena.safety(state => @states[state].label != 0)
+  }
+}
+
+// Who has won once the token is on this state, if anyone has.
+pub fn Model.ending(self, state: Int) -> Player? {
+  State { owner, label, moves } = @states[state]
+  if @goal == :reachability and label == 0 { return :hero }
+  if @goal == :safety and label == 0 { return :rival }
+  if moves.is_empty() { other(owner) } else { none }
+}
+
+// Who wins if these states are repeated forever.
+pub fn Model.loop_winner(self, _states: [Int]) -> Player {
+  match @goal {
+    :reachability => :rival
+    :safety => :hero
+  }
+}
+
+// Whether a strategy wins from a start against every opponent. It's enough to try those that have
+// one move for each state, since a win against such a strategy never has to pass a state twice.
+pub fn Model.always_wins(self, player: Player, strategy: Choices, start: Int) -> Bool {
+  @wins_after([start], player, strategy)
+}
+
+fn Model.wins_after(self, play: List<Int>, player: Player, strategy: Choices) -> Bool {
+  state = play[play.size - 1]
+  if @ending(state) is some(winner) { return winner == player }
+  if play[..play.size - 1].find(state) is some(at) { return @loop_winner(play[at..]) == player }
+
+  State { owner, moves, .. } = @states[state]
+  if owner != player {
+    return moves.all(next => @wins_after(play + [next], player, strategy))
+  }
+
+  strategy[state] is some(next) and moves.has(next) and @wins_after(play + [next], player, strategy)
+}
+
+pub fn other(player: Player) -> Player {
+  if player == :hero { :rival } else { :hero }
+}

@@ -1,0 +1,59 @@
+import games { Arena, Player }
+import random
+import ./model { Goal, Model, State }
+
+// Both players can't win from one state, so this also shows that the winners are right.
+fn expect_solved(model: Model) {
+  solution = model.game().solve()
+  strategy = List.filled_by(model.states.size, state => solution.winning_move(state))
+
+  for state, State { owner, .. } in model.states {
+    winner = solution.winner(state) else panic("every state has a winner")
+    expect model.always_wins(winner, strategy, state)
+    expect Player.all.all(player => solution.region(player).has(state) == (player == winner))
+    expect (strategy[state] is not none) == (owner == winner and model.ending(state) is none)
+  }
+}
+
+test "each state's winner beats every opponent, in random games" {
+  goal = each(Goal.all)
+  var rng = random.new(1)
+  for round in 0..3000 { expect_solved(Model.random(edit rng, goal, round % 12)) }
+}
+
+test "the player who takes the last stone wins, unless the pile is a multiple of 4" {
+  arena = Arena<(Int, Bool)>.explore(
+    [(21, true)],
+    ((_, is_heros_turn)) => if is_heros_turn { :hero } else { :rival },
+    ((pile, is_heros_turn)) => List.filled_by(min(pile, 3), i => (pile - i - 1, not is_heros_turn)),
+  )
+
+  solution = arena.reachability(state => state == (0, false)).solve()
+  for (pile, is_heros_turn) in arena.states() {
+    is_won_by_mover = pile % 4 != 0
+    expect (solution.winner((pile, is_heros_turn)) == :hero) == (is_won_by_mover == is_heros_turn)
+    if is_won_by_mover {
+      expect solution.winning_move((pile, is_heros_turn)) == (pile - pile % 4, not is_heros_turn)
+    }
+  }
+}
+
+test "a player who can't move loses, unless the goal has ended the play" {
+  owner = each(Player.all)
+  arena = Arena<Int>.new([0], _ => owner, _ => [])
+  expect arena.reachability(_ => false).solve().winner(0) == model.other(owner)
+  expect arena.safety(_ => true).solve().winner(0) == model.other(owner)
+  expect arena.reachability(_ => true).solve().winner(0) == :hero
+  expect arena.safety(_ => false).solve().winner(0) == :rival
+}
+
+test "a strategy makes progress, though waiting would keep the win in hand" {
+  arena = Arena<Int>.new([0, 1, 2], _ => :hero, state => [state, 0, min(state + 1, 2)])
+  solution = arena.reachability(state => state == 2).solve()
+  expect [0, 1, 2].map(state => solution.winning_move(state)) == [1, 2, none]
+}
+
+test "a state that isn't in the arena has no winner and no move" {
+  solution = Arena<Int>.new([1], _ => :hero, _ => [1]).safety(_ => true).solve()
+  expect solution.winner(2) is none and solution.winning_move(0) is none
+}

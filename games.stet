@@ -70,6 +70,11 @@ pub fn Arena.safety(self, is_safe: fn(S) -> Bool) -> Game<S> {
   @with_goal(:stay_safe(@states.map(is_safe)))
 }
 
+// The hero has to make the highest priority that recurs endlessly an even one. Any Int will do.
+pub fn Arena.parity(self, priority: fn(S) -> Int) -> Game<S> {
+  @with_goal(:parity(@states.map(priority)))
+}
+
 fn Arena.with_goal(self, take goal: numbered.Goal) -> Game<S> {
   Game { states: @states, numbered: numbered.Game { arena: @numbered, goal } }
 }

@@ -16,12 +16,13 @@ pub fn Player.opponent(self) -> Player {
 pub data Arena { owners: List<Player>, moves: Graph } where owners.size == moves.node_count
 
 // Each list has an item for each state.
-pub type Goal = reach(List<Bool>) | stay_safe(List<Bool>)
+pub type Goal = reach(List<Bool>) | stay_safe(List<Bool>) | parity(List<Int>)
 
 pub fn Goal.state_count(self) -> Size {
   match self {
     :reach(is_target) => is_target.size
     :stay_safe(is_safe) => is_safe.size
+    :parity(priorities) => priorities.size
   }
 }
 
@@ -39,6 +40,22 @@ pub fn Game.winner_at(self, state: Size) -> Player? {
     _ if @arena.moves.successors(state).is_empty() => @arena.owners[state].opponent()
     _ => none
   }
+}
+
+// An endless play is won by the player whom its highest recurring priority favors. That covers the
+// other two goals too, by giving all their states the same priority.
+pub fn Game.priority(self, state: Size) -> Int {
+  require state < @state_count()
+
+  match @goal {
+    :reach(_) => 1
+    :stay_safe(_) => 0
+    :parity(priorities) => priorities[state]
+  }
+}
+
+pub fn favored_by(priority: Int) -> Player {
+  if priority % 2 == 0 { :hero } else { :rival }
 }
 
 // A state has a choice if its owner is its winner, and play goes on from it. So one list holds both

@@ -1,7 +1,7 @@
 // Finds each state's winner, and a winning strategy for each player.
 
 import graph { Graph }
-import ./numbered { Game, Player, Solution }
+import ./numbered { Game, Player, Solution, favored_by }
 
 pub fn solve(game: Game) -> Solution {
   var solver = Solver(game)
@@ -12,13 +12,9 @@ pub fn solve(game: Game) -> Solution {
     start = solver.attract(player, start, endings)
   }
 
-  // Neither player can force an ending from what's left, so play there goes on forever.
-  survivor: Player = if game.goal is :reach(_) { :rival } else { :hero }
-  for state in copy solver.subgame(start) {
-    solver.winners[state] = survivor
-    solver.choose_any_move(state, start)
-  }
-
+  // What's left has no endings. For reachability and safety it also has just one priority, so this
+  // takes a single round.
+  solver.solve_endless(start)
   solver.into_solution()
 }
 
@@ -54,6 +50,48 @@ fn Solver.new(game: Game) -> Solver {
 }
 
 fn Solver.subgame(self, start: Size) -> [u32] { @order[start..] }
+
+// A subgame whose top priorities favor `player`. It's waiting for the solution of what's left
+// without their attractor.
+data Round { start: Size, player: Player }
+
+// Zielonka's algorithm. It can go as deep as there are priorities, so it keeps its own stack.
+fn Solver.solve_endless(edit self, first: Size) {
+  var rounds = List<Round>(), start = first
+  loop {
+    while start < @order.size {
+      (player, top) = @top_states(start)
+      rounds.push(Round { start, player })
+      for state in top { @choose_any_move(state, start) }
+      start = @attract(player, start, top)
+    }
+
+    // If the opponent won nothing further in, the round's player keeps the whole subgame. Otherwise
+    // the opponent's wins stand, and what's left without their attractor is solved afresh.
+    round = rounds.pop() else return
+    opponent = round.player.opponent()
+    lost = @subgame(round.start).filter(state => @winners[state] == opponent)
+    if not lost.is_empty() { start = @attract(opponent, round.start, lost) }
+  }
+}
+
+// Returns the player whom a subgame's highest priority favors, and the states whose priority is
+// above all that favor the opponent. Those act as one priority, so one round can take them all.
+fn Solver.top_states(self, start: Size) -> (Player, List<u32>) {
+  states = @subgame(start)
+
+  var highest = Int.min_value()
+  for state in states { highest = max(highest, @game.priority(state)) }
+  player = favored_by(highest)
+
+  var cutoff = Int.min_value()
+  for state in states {
+    priority = @game.priority(state)
+    if favored_by(priority) != player { cutoff = max(cutoff, priority + 1) }
+  }
+
+  (player, states.filter(state => @game.priority(state) >= cutoff))
+}
 
 // Gives `player` the targets, and each state of the subgame from which they can force play into
 // one. Returns the start of the subgame that's left. It takes time linear in the subgame's states

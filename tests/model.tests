@@ -4,9 +4,9 @@
 import games { Arena, Game, Player }
 import random
 
-pub type Goal = reachability | safety
+pub type Goal = reachability | safety | parity
 
-// A label of 0 marks a target, or an unsafe state.
+// A label is a priority. For the other goals, 0 marks a target or an unsafe state.
 pub data State { owner: Player, label: Int, moves: List<Int> }
 
 pub data Model { goal: Goal, states: List<State> }
@@ -35,6 +35,7 @@ pub fn Model.game(self) -> Game<Int> {
   match @goal {
     :reachability => arena.reachability(state => @states[state].label == 0)
     :safety => arena.safety(state => @states[state].label != 0)
+    :parity => arena.parity(state => @states[state].label)
   }
 }
 
@@ -47,10 +48,14 @@ pub fn Model.ending(self, state: Int) -> Player? {
 }
 
 // Who wins if these states are repeated forever.
-pub fn Model.loop_winner(self, _states: [Int]) -> Player {
+pub fn Model.loop_winner(self, states: [Int]) -> Player {
   match @goal {
     :reachability => :rival
     :safety => :hero
+    :parity => {
+      highest = states.map(state => @states[state].label).max() else panic("a loop has a state")
+      if highest.floor_mod(2) == 0 { :hero } else { :rival }
+    }
   }
 }
 

@@ -21,6 +21,34 @@ test "each state's winner beats every opponent, in random games" {
   for round in 0..3000 { expect_solved(Model.random(edit rng, goal, round % 12)) }
 }
 
+test "each state's winner beats every opponent, whatever the priorities" (
+  states: [(Player, Int, [u8; 2])],
+) {
+  expect_solved(Model {
+    goal: :parity,
+    states: states.first_items(10).map(((owner, label, moves)) => State {
+      owner,
+      label,
+      moves: moves.map(move => Int(move) % min(states.size, 10)),
+    }),
+  })
+}
+
+test "only the priorities that recur count, and the highest of those decides" {
+  (low, high, winner) = each(
+    (1, 2, Player.hero),
+    (2, 3, Player.rival),
+    (-2, -1, Player.rival),
+    (Int.min_value(), Int.max_value(), Player.rival),
+    (Int.min_value(), Int.min_value(), Player.hero),
+  )
+
+  // State 0 is passed once, and then 1 and 2 alternate.
+  arena = Arena<Int>.new([0, 1, 2], _ => :hero, state => [1 + state % 2])
+  solution = arena.parity(state => [each(1000, 1001), low, high][state]).solve()
+  expect solution.region(winner) == [0, 1, 2]
+}
+
 test "the player who takes the last stone wins, unless the pile is a multiple of 4" {
   arena = Arena<(Int, Bool)>.explore(
     [(21, true)],
@@ -43,6 +71,7 @@ test "a player who can't move loses, unless the goal has ended the play" {
   arena = Arena<Int>.new([0], _ => owner, _ => [])
   expect arena.reachability(_ => false).solve().winner(0) == model.other(owner)
   expect arena.safety(_ => true).solve().winner(0) == model.other(owner)
+  expect arena.parity(_ => each(0, 1)).solve().winner(0) == model.other(owner)
   expect arena.reachability(_ => true).solve().winner(0) == :hero
   expect arena.safety(_ => false).solve().winner(0) == :rival
 }

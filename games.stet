@@ -6,6 +6,7 @@
 pub module
 
 import graph { Graph }
+import ./src/checker
 import ./src/numbered
 import ./src/solver
 
@@ -86,6 +87,49 @@ pub type Game<S: Ordered + Copy + Owned> { states: Frozen<List<S>>, numbered: nu
 pub fn Game.solve(self) -> Solution<S> {
   Solution { states: @states, numbered: solver.solve(@numbered) }
 }
+
+// Checks that a strategy, from whatever source, wins against any opponent from each state of a
+// region. Play may leave the region, so it can be just the state where the game begins. `strategy`
+// is called once for each state that the player owns, and may return none wherever it isn't needed.
+pub fn Game.check_strategy(self, player: Player, region: [S], strategy: fn(S) -> S?)
+    fails Rejection<S> {
+  starts =
+    region.map(state => Int(number_of(@states, state) else fail Rejection<S>.unknown_state(state)))
+  choices: List<u32?> = List.filled_by(@states.size, number => {
+    if @numbered.arena.owners[number] != player { return none }
+    u32(try number_of(@states, try strategy(@states[number])))
+  })
+
+  if checker.find_defeat(@numbered, player, starts, choices) is some(defeat) {
+    play = defeat.play.map(number => @states[number])
+    fail :beaten(Defeat { loser: player, play, ending: defeat.ending })
+  }
+}
+
+// Checks that a solution gives every state a winner, whose strategy wins from there.
+pub fn Game.check(self, solution: Solution<S>) fails Rejection<S> {
+  if @states.first_where(state => solution.winner(state) is none) is some(state) {
+    fail :no_winner(state)
+  }
+
+  for player in Player.all {
+    @check_strategy(player, solution.region(player), state => solution.winning_move(state))
+  }
+}
+
+pub type Rejection<S> =
+  | beaten(Defeat<S>)
+  // A region has a state that isn't in the arena.
+  | unknown_state(S)
+  // The solution is for an arena that doesn't have this state.
+  | no_winner(S)
+
+// A play that begins in the loser's claimed region, and in which they follow their strategy.
+pub data Defeat<S> { loser: Player, play: List<S>, ending: Ending }
+
+// How the play is lost at its last state: `:lost` by the rules, `:no_legal_move` from the strategy,
+// or `:loops_from(at)`, where the opponent wins by repeating `play[at..]` forever.
+pub type Ending = checker.Ending
 
 pub type Solution<S: Ordered + Copy + Owned> {
   states: Frozen<List<S>>,

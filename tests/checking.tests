@@ -1,0 +1,106 @@
+import games { Arena, Defeat, Player }
+import random
+import ./model { Choices, Goal, Model, State }
+
+test "the checker accepts every solution, in random games" {
+  goal = each(Goal.all)
+  var rng = random.new(2)
+  for round in 0..1000 {
+    game = Model.random(edit rng, goal, round % 80).game()
+    expect game.check(game.solve()) succeeds
+  }
+}
+
+test "the checker rejects just the strategies that can be beaten, and shows how" {
+  goal = each(Goal.all)
+  var rng = random.new(3), accepted = 0, rejected = 0
+  for round in 0..6000 {
+    model = Model.random(edit rng, goal, 1 + round % 10)
+    player = Player.all[rng.below(2)]
+    region = List.filled_by(1 + rng.below(2), _ => rng.below(model.states.size))
+    strategy = model.states.map(state => random_move(edit rng, state, model.states.size))
+
+    defeat = defeat_of(model, player, region, strategy)
+    expect (defeat is none) == region.all(start => model.always_wins(player, strategy, start))
+    if defeat is some(found) {
+      expect found.loser == player and region.has(found.play[0])
+      expect_real(found, model, strategy)
+      rejected += 1
+    } else {
+      accepted += 1
+    }
+  }
+
+  expect accepted > 1000 and rejected > 1000
+}
+
+// It's usually legal, but may be missing, illegal or to a state that doesn't exist.
+fn random_move(edit rng: random.Rng, state: State, state_count: Size) -> Int? {
+  match rng.below(20) {
+    0 => none
+    1 => rng.below(state_count + 1)
+    else => copy rng.choice(state.moves)
+  }
+}
+
+fn defeat_of(model: Model, player: Player, region: [Int], strategy: Choices) -> Defeat<Int>? {
+  model.game().check_strategy(player, region, state => strategy[state]) catch :beaten(defeat) {
+    return defeat
+  }
+
+  none
+}
+
+// Replays a defeat on the model.
+fn expect_real(defeat: Defeat<Int>, model: Model, strategy: Choices) {
+  Defeat { loser, play, ending } = defeat
+  for step in 1..play.size {
+    (from, to) = (play[step - 1], play[step])
+    expect model.ending(from) is none and model.states[from].moves.has(to)
+    expect model.states[from].owner != loser or strategy[from] == to
+  }
+
+  last = play[play.size - 1]
+  match ending {
+    :lost => expect model.ending(last) == loser.opponent()
+    :no_legal_move => {
+      expect model.ending(last) is none and model.states[last].owner == loser
+      expect model.states[last].moves.all(move => strategy[last] != move)
+    }
+    :loops_from(at) => {
+      expect at < play.size - 1 and play[at] == last
+      expect model.loop_winner(play[at..]) == loser.opponent()
+    }
+  }
+}
+
+test "a losing loop is found inside a larger one that wins" {
+  // The rival can go round 4, 3, 2, or skip the 4.
+  arena =
+    Arena<Int>.new([2, 3, 4], _ => :rival, state => if state == 2 { [4, 3] } else { [state - 1] })
+  expect arena.parity(state => state).check_strategy(:hero, [4], _ => none) fails :beaten(Defeat {
+    loser: :hero,
+    play: [4, 3, 2, 3],
+    ending: :loops_from(1),
+  })
+}
+
+test "putting off the target forever is a defeat" {
+  game = Arena<Int>.new([0, 1], _ => :hero, _ => [0, 1]).reachability(state => state == 1)
+  game.check_strategy(:hero, [0, 1], _ => 1)
+  expect game.check_strategy(:hero, [0, 1], _ => 0) fails :beaten(Defeat {
+    loser: :hero,
+    play: [0, 0],
+    ending: :loops_from(0),
+  })
+}
+
+test "another game's solution is rejected" {
+  small = Arena<Int>.new([0], _ => :hero, state => [state])
+  large = Arena<Int>.new([0, 1], _ => :hero, state => [state])
+  expect large.safety(_ => true).check(small.safety(_ => true).solve()) fails :no_winner(1)
+  expect small.safety(_ => true).check(large.safety(_ => true).solve()) fails :unknown_state(1)
+
+  (claimed, real) = each((0, 1), (1, 0))
+  expect small.parity(_ => real).check(small.parity(_ => claimed).solve()) fails :beaten(_)
+}

@@ -2,7 +2,9 @@
 // once one player's moves are fixed, it's enough to search the graph that's left.
 
 import graph { Graph }
+import ./certificate
 import ./numbered { Game, Player }
+import ./plays
 import ./ranking
 
 // How a strategy loses at the last state of a play.
@@ -20,11 +22,17 @@ pub data Defeat { play: List<Int>, ending: Ending }
 // Returns a play from one of the starts in which the player follows `choices` and loses, if there
 // is one.
 pub fn find_defeat(game: Game, player: Player, starts: [Int], choices: [u32?]) -> Defeat? {
+  // A strategy that can be beaten is never accepted.
+  claim if result is none {
+    every start in starts { plays.wins_from(game, player, choices, start) }
+  }
+
   allowed = game.arena.moves.filter_edges((from, edge) => {
     game.winner_at(from) is none
       and (game.arena.owners[from] != player or choices[from] == u32(edge.target))
   })
 
+  // allow(slow-guard): it's one pass over the starts, which the search makes anyway.
   reached = allowed.reachable(starts)
   for state in reached {
     winner = game.winner_at(state)
@@ -34,9 +42,13 @@ pub fn find_defeat(game: Game, player: Player, starts: [Int], choices: [u32?]) -
     }
   }
 
-  _ = ranking.rank(game, player, allowed, reached) catch losing {
+  ranks = ranking.rank(game, player, allowed, reached) catch losing {
     lead_in = path_to(losing.states[0], starts, allowed)
     return Defeat { play: lead_in + losing.states[1..], ending: :loops_from(lead_in.size - 1) }
+  }
+
+  if not certificate.confirms(game, player, choices, starts, ranks) {
+    panic("a strategy with no defeat has a sound ranking")
   }
 
   none

@@ -1,18 +1,17 @@
 // Looks for a loop that a player would lose, among the moves that their strategy allows.
 
 import graph { Graph }
+import ./certificate { Ranking }
 import ./numbered { Game, Player, favored_by }
 
 // A loop whose highest priority favors the opponent. It begins and ends with the same state.
 pub data LosingLoop { states: List<Int> }
 
-// Puts the states in an order which shows that the player wins every loop among them. Each move
-// then either goes to an earlier state, or to one whose priority favors the player and is at least
-// that of every state that it jumps over. No move may lead out of `states`.
+// Ranks the states, which no move may lead out of, or finds a loop that makes that impossible.
 //
 // It splits the states into strongly connected components, puts each one's top priorities last, and
 // splits the rest again. So it takes a pass for each priority that favors the opponent, at worst.
-pub fn rank(game: Game, player: Player, moves: Graph, take states: List<u32>) -> List<u32>
+pub fn rank(game: Game, player: Player, moves: Graph, take states: List<u32>) -> Ranking
     fails LosingLoop {
   var positions = List.filled(game.state_count(), u32(0))
   for position, state in states { positions[state] = u32(position) }
@@ -50,7 +49,7 @@ pub fn rank(game: Game, player: Player, moves: Graph, take states: List<u32>) ->
     }
   }
 
-  states
+  Ranking { order: states, positions }
 }
 
 fn loop_through(node: u32, part: Graph, members: [u32]) -> LosingLoop {

@@ -1,0 +1,84 @@
+// What it means for a strategy to win. The claims are written in these terms, which are never
+// compiled. They read each goal for themselves, and don't use `Game.winner_at` or `Game.priority`.
+
+import ./numbered { Game, Player }
+
+// However the opponent moves, no play from `start` goes wrong for a player who follows `choices`.
+// That covers endless plays too: the highest priority that recurs in one is the highest on some
+// loop.
+pub spec fn wins_from(game: Game, player: Player, choices: [u32?], start: Int) -> Bool {
+  every play: List<Int> {
+    if is_play(game, player, choices, play) and play[0] == start {
+      goes_well(game, player, choices, play)
+    }
+  }
+}
+
+// The states that the token has visited so far, while the player followed `choices`.
+pub spec fn is_play(game: Game, player: Player, choices: [u32?], play: [Int]) -> Bool {
+  play.size > 0
+    and (every state in play { is_state(game, state) })
+    and every step in 1..play.size { allows(game, player, choices, play[step - 1], play[step]) }
+}
+
+// If the play is over, the player has won. Otherwise they have a legal move if it's their turn, and
+// they would win if the opponent kept repeating any loop that has just closed.
+pub spec fn goes_well(game: Game, player: Player, choices: [u32?], play: [Int]) -> Bool {
+  last = play.last() else return false
+  can_stand_at(game, player, choices, last) and every at in 0..play.size - 1 {
+    if play[at] == last { hero_wins_loop(game, play[at..]) == (player == :hero) }
+  }
+}
+
+pub spec fn can_stand_at(game: Game, player: Player, choices: [u32?], state: Int) -> Bool {
+  if not is_state(game, state) { return false }
+  if is_over(game, state) { return hero_wins_at(game, state) == (player == :hero) }
+
+  game.arena.owners[state] != player
+    or (choices.get(state) is some(some(choice)) and has_move(game, state, choice))
+}
+
+pub spec fn allows(game: Game, player: Player, choices: [u32?], from: Int, to: Int) -> Bool {
+  has_move(game, from, to)
+    and not is_over(game, from)
+    and (game.arena.owners[from] != player
+      or (choices.get(from) is some(some(choice)) and choice == to))
+}
+
+pub spec fn is_state(game: Game, state: Int) -> Bool { 0 <= state < game.arena.owners.size }
+
+pub spec fn has_move(game: Game, from: Int, to: Int) -> Bool {
+  is_state(game, from) and any target in game.arena.moves.successors(from) { target == to }
+}
+
+// Play ends at a target, an unsafe state or a dead end.
+pub spec fn is_over(game: Game, state: Int) -> Bool {
+  is_target(game, state)
+    or is_unsafe(game, state)
+    or (is_state(game, state) and game.arena.moves.successors(state).size == 0)
+}
+
+spec fn hero_wins_at(game: Game, state: Int) -> Bool {
+  is_target(game, state) or (not is_unsafe(game, state) and game.arena.owners.get(state) == :rival)
+}
+
+spec fn is_target(game: Game, state: Int) -> Bool {
+  game.goal is :reach(targets) and targets.get(state) == true
+}
+
+spec fn is_unsafe(game: Game, state: Int) -> Bool {
+  game.goal is :stay_safe(safe) and safe.get(state) == false
+}
+
+// Whether the hero wins if these states, none of which ends the play, are repeated forever.
+pub spec fn hero_wins_loop(game: Game, states: [Int]) -> Bool {
+  match game.goal {
+    :reach(_) => false
+    :stay_safe(_) => true
+    :parity(priorities) => any top in states {
+      priorities.get(top) is some(highest) and highest % 2 == 0 and every state in states {
+        priorities.get(state) is some(priority) and priority <= highest
+      }
+    }
+  }
+}

@@ -8,6 +8,7 @@ pub module
 import graph { Graph }
 import ./src/checker
 import ./src/numbered
+import ./src/plays
 import ./src/solver
 
 // Either `:hero`, who has the goal, or `:rival`, who wins by denying it.
@@ -85,7 +86,12 @@ pub type Game<S: Ordered + Copy + Owned> { states: Frozen<List<S>>, numbered: nu
 
 // Finds each state's winner, and a strategy for each player that wins from all of their states.
 pub fn Game.solve(self) -> Solution<S> {
-  Solution { states: @states, numbered: solver.solve(@numbered) }
+  // Each state's winner can't be beaten from there. This holds because every answer is checked.
+  claim plays.is_solved(@numbered, result.numbered) and identical(result.states, @states)
+
+  solution = solver.solve(@numbered)
+  if not checker.accepts(@numbered, solution) { panic("the solver's strategies win") }
+  Solution { states: @states, numbered: solution }
 }
 
 // Checks that a strategy, from whatever source, wins against any opponent from each state of a

@@ -1,7 +1,13 @@
 // What it means for a strategy to win. The claims are written in these terms, which are never
 // compiled. They read each goal for themselves, and don't use `Game.winner_at` or `Game.priority`.
 
-import ./numbered { Game, Player }
+import ./numbered { Game, Player, Solution }
+
+// Every state has a winner, who wins from there by following the solution's choices.
+pub spec fn is_solved(game: Game, solution: Solution) -> Bool {
+  solution.winners.size == game.arena.owners.size
+    and every state, winner in solution.winners { wins_from(game, winner, solution.choices, state) }
+}
 
 // However the opponent moves, no play from `start` goes wrong for a player who follows `choices`.
 // That covers endless plays too: the highest priority that recurs in one is the highest on some
@@ -35,7 +41,9 @@ pub spec fn can_stand_at(game: Game, player: Player, choices: [u32?], state: Int
   if is_over(game, state) { return hero_wins_at(game, state) == (player == :hero) }
 
   game.arena.owners[state] != player
-    or (choices.get(state) is some(some(choice)) and has_move(game, state, choice))
+    or (choices.get(state) is some(some(choice))
+      and is_state(game, choice)
+      and has_move(game, state, choice))
 }
 
 pub spec fn allows(game: Game, player: Player, choices: [u32?], from: Int, to: Int) -> Bool {

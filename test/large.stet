@@ -1,0 +1,82 @@
+// Solves games of a million states, in shapes that would take hours if a step were quadratic, and
+// would overflow the stack if one recursed. `solve` checks each answer itself.
+
+import games { Arena, Game, Player }
+import random
+
+const million = 1_000_000
+
+fn numbers(count: Size) -> List<Int> { List.filled_by(count, n => n) }
+
+fn alternate(state: Int) -> Player {
+  if state % 2 == 0 { :hero } else { :rival }
+}
+
+// Returns how many states the hero wins.
+fn timed_solve(name: Str, game: Game<Int>) -> Size {
+  began = Clock.monotonic()
+  won = game.solve().region(:hero).size
+  Console.print("{name}: {(Clock.monotonic() - began).ms()} ms, and the hero wins {won}")
+  won
+}
+
+fn expect_wins(name: Str, game: Game<Int>, expected: Size) {
+  if timed_solve(name, game) != expected { panic("the hero should win {expected} states") }
+}
+
+// The attractor grows by one state at a time.
+fn chain() {
+  arena =
+    Arena<Int>.new(numbers(million), alternate, state => [max(state - 1, 0), max(state - 2, 0)])
+  expect_wins("chain, reachability", arena.reachability(state => state == 0), million)
+  expect_wins("chain, safety", arena.safety(state => state != 0), 0)
+}
+
+// The rival's state 0 has a move to every other, and loses them one at a time.
+fn hub() {
+  arena = Arena<Int>.new(
+    numbers(million),
+    _ => :rival,
+    state => {
+      if state == 0 { List.filled_by(million - 1, n => n + 1) } else { [state - 1, state - 1] }
+    },
+  )
+
+  expect_wins("hub, reachability", arena.reachability(state => state == 1), million)
+  expect_wins("hub, safety", arena.safety(_ => true), million)
+}
+
+// The only loop has every state, and each has its own priority.
+fn ring() {
+  arena = Arena<Int>.new(numbers(million), alternate, state => [(state + 1) % million])
+  expect_wins("ring, parity", arena.parity(state => state + 1), million)
+}
+
+// Zielonka's algorithm goes one level deeper for each state. That's quadratic, so this one is
+// smaller.
+fn ladder() {
+  size = 20_000
+  arena = Arena<Int>.new(numbers(size), _ => :hero, state => [state - state % 2, max(state - 2, 0)])
+  expect_wins("ladder, parity", arena.parity(state => state), size)
+}
+
+fn tangle() {
+  var rng = random.new(1)
+  began = Clock.monotonic()
+  arena =
+    Arena<Int>.new(numbers(million), alternate, _ => List.filled_by(3, _ => rng.below(million)))
+  Console.print("random, indexing: {(Clock.monotonic() - began).ms()} ms")
+
+  _ = timed_solve("random, reachability", arena.reachability(state => state % 10 == 0))
+  _ = timed_solve("random, safety", arena.safety(state => state % 50 != 0))
+  _ = timed_solve("random, 8 priorities", arena.parity(_ => rng.below(8)))
+  _ = timed_solve("random, a million priorities", arena.parity(state => state))
+}
+
+fn main() {
+  chain()
+  hub()
+  ring()
+  ladder()
+  tangle()
+}

@@ -27,6 +27,15 @@ pub type ArenaError<S> =
   // The state isn't equal to itself, as when it holds a NaN, so it could never be looked up.
   | unordered_state(S)
 
+ArenaError<S: Shown> is Shown {
+  fn text(self) -> Text {
+    match self {
+      :unknown_target(from, to) => "{from} has a move to {to}, which isn't one of the states"
+      :unordered_state(state) => "{state} can't be a state, since it isn't equal to itself"
+    }
+  }
+}
+
 // Indexes a game's states, which may be in any order and may repeat. `owner` and `moves` are called
 // once for each distinct state.
 pub fn Arena.new(states: [S], owner: fn(S) -> Player, moves: fn(S) -> List<S>) -> Arena<S>
@@ -130,8 +139,28 @@ pub type Rejection<S> =
   // The solution is for an arena that doesn't have this state.
   | no_winner(S)
 
+Rejection<S: Shown> is Shown {
+  fn text(self) -> Text {
+    match self {
+      :beaten(defeat) => "{defeat}"
+      :unknown_state(state) => "{state} isn't one of the game's states"
+      :no_winner(state) => "the solution has no winner for {state}"
+    }
+  }
+}
+
 // A play that begins in the loser's claimed region, and in which they follow their strategy.
 pub data Defeat<S> { loser: Player, play: List<S>, ending: Ending }
+
+Defeat<S: Shown> is Shown {
+  fn text(self) -> Text {
+    match @ending {
+      :lost => "the {@loser} loses the play {@play}"
+      :no_legal_move => "the {@loser}'s strategy has no legal move after {@play}"
+      :loops_from(at) => "the {@loser} loses the play {@play}, which repeats {@play[at..]} forever"
+    }
+  }
+}
 
 // How the play is lost at its last state: `:lost` by the rules, `:no_legal_move` from the strategy,
 // or `:loops_from(at)`, where the opponent wins by repeating `play[at..]` forever.

@@ -104,3 +104,44 @@ test "another game's solution is rejected" {
   (claimed, real) = each((0, 1), (1, 0))
   expect small.parity(_ => real).check(small.parity(_ => claimed).solve()) fails :beaten(_)
 }
+
+test "the checker accepts every solution, when each state has its own priority" {
+  var rng = random.new(4)
+  for size in 0..300 {
+    var model = Model.random(edit rng, :parity, size)
+    for number in 0..size { model.states[number].label = number }
+    game = model.game()
+    expect game.check(game.solve()) succeeds
+  }
+}
+
+// The model's states are their own numbers, which would hide a mix-up between the two.
+test "renaming the states changes no winner and no verdict" {
+  var rng = random.new(5)
+  for round in 0..1000 {
+    model = Model.random(edit rng, :parity, 1 + round % 10)
+    var names = List.filled_by(model.states.size, number => "state {number}")
+    rng.shuffle(edit names)
+    numbers = Map.of_pairs(List.filled_by(names.size, number => (names[number], number)))
+    renamed = Arena<Text>
+      .new(
+        names,
+        name => model.states[numbers[name]].owner,
+        name => model.states[numbers[name]].moves.map(target => names[target]),
+      )
+      .parity(name => model.states[numbers[name]].label)
+
+    solution = renamed.solve()
+    strategy = names.map(name => solution.winning_move(name).map(move => numbers[move]))
+    for number, name in names {
+      winner = solution.winner(name) else panic("every state has a winner")
+      expect model.always_wins(winner, strategy, number)
+      expect renamed.check_strategy(winner, [name], state => solution.winning_move(state)) succeeds
+      expect renamed.check_strategy(
+        winner.opponent(),
+        [name],
+        state => solution.winning_move(state),
+      ) fails :beaten(_)
+    }
+  }
+}

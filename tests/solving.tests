@@ -86,3 +86,20 @@ test "a state that isn't in the arena has no winner and no move" {
   solution = Arena<Int>.new([1], _ => :hero, _ => [1]).safety(_ => true).solve()
   expect solution.winner(2) is none and solution.winning_move(0) is none
 }
+
+test "each state's winner beats every opponent, in every parity game of three states" {
+  set_time_limit(120s)
+
+  // Each state has one of 2 owners, 3 priorities and 8 sets of moves.
+  kinds = List.filled_by(48, n => State {
+    owner: Player.all[n % 2],
+    label: n / 2 % 3,
+    moves: [0, 1, 2].filter(target => ((n / 6) >> target) & 1 == 1),
+  })
+
+  for a in kinds {
+    for b in kinds {
+      for c in kinds { expect_solved(Model { goal: :parity, states: [a, b, c] }) }
+    }
+  }
+}

@@ -12,3 +12,12 @@
 4. The checker accepts every solution that the solver produces, and any other strategy that wins.
 5. The game that's solved is the one that I described: no state or move is dropped or made up.
 6. Once my states are indexed, reachability and safety take linear time.
+
+## Other rules
+- A winning move is one that's sure to win, and needn't be the quickest. The same game always gets the
+  same solution.
+- States that are equal are one state, so 0.0 and -0.0 are.
+- A move that's listed twice is allowed, and changes no winner.
+- A game with no states is allowed, and every strategy wins from an empty region.
+- `check_strategy` asks the strategy about every state that the player owns, even those that play
+  never reaches. It ignores the answers there.

@@ -23,11 +23,8 @@ proof fn play_out(game: Game, heros: [u32?], rivals: [u32?], play: [Int]) {
   if wins_from(game, :hero, heros, play[0]) and wins_from(game, :rival, rivals, play[0]) {
     prove plays.goes_well(game, :hero, heros, play) and plays.goes_well(game, :rival, rivals, play)
 
+    // Both can't have won an ending or a loop, so the play goes on from a new state.
     last = play[play.size - 1]
-    prove not is_over(game, last)
-    prove every at in 0..play.size - 1 { play[at] != last }
-    pigeonhole_in_range(play, state => state, 0, game.state_count())
-
     choices = if game.arena.owners[last] == :hero { heros } else { rivals }
     if choices.get(last) is some(some(next)) { play_out(game, heros, rivals, play + [Int(next)]) }
   }

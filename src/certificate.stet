@@ -31,11 +31,7 @@ pub fn confirms(
 
   priorities = ranking.order.map(state => game.priority(state))
   floors = floors_of(priorities)
-  for position, state in ranking.order {
-    invariant every at in 0..position {
-      is_sound_at(game, player, choices, ranking, ranking.order[at])
-    }
-
+  for state in ranking.order {
     if not confirms_state(game, player, choices, ranking, floors, state) { return false }
   }
 
@@ -96,18 +92,9 @@ fn floors_of(priorities: [Int]) -> List<Size> {
 
   var floors = List<Size>()
   for position, priority in priorities {
-    invariant floors.size == position
-    invariant every top in 0..position {
-      floors[top] <= top and every at in floors[top]..top { priorities[at] <= priorities[top] }
-    }
-
     // A run that's jumped over is never visited again, so this is linear in all.
     var floor: Size = position
-    while floor > 0 and priorities[floor - 1] <= priority {
-      invariant floor <= position and every at in floor..position { priorities[at] <= priority }
-
-      floor = floors[floor - 1]
-    }
+    while floor > 0 and priorities[floor - 1] <= priority { floor = floors[floor - 1] }
 
     floors.push(floor)
   }

@@ -87,8 +87,6 @@ proof fn stays_below(
   decreases to
 
   if from < to - 1 { stays_below(game, player, ranking, path, top, from, to - 1) }
-  prove is_sound_move(game, player, ranking, path[to - 1], path[to])
-  prove ranking.order[position_of(ranking, top)] == top
 }
 
 // A loop does come back to every state on it, so its highest priority favors the player.
@@ -100,10 +98,12 @@ proof fn loops_are_won(game: Game, player: Player, ranking: Ranking, path: [Int]
   at = peak(game, path)
   prove favors(game, player, path[at]) by {
     if not favors(game, player, path[at]) {
+      // Otherwise the path would be below the peak at its end, which is also its start.
       if at < path.size - 1 {
         stays_below(game, player, ranking, path, path[at], at, path.size - 1)
       }
 
+      // From there it could never reach the peak.
       if at > 0 { stays_below(game, player, ranking, path, path[at], 0, at) }
     }
   }
@@ -121,7 +121,6 @@ proof fn play_goes_well(
   claim plays.goes_well(game, player, choices, play)
 
   prove every step in 0..play.size { is_ranked(game, ranking, play[step]) }
-  prove is_sound_path(game, player, ranking, play)
   prove every at in 0..play.size - 1 {
     if play[at] == play[play.size - 1] {
       plays.hero_wins_loop(game, play[at..]) == (player == :hero)

@@ -21,14 +21,15 @@ fn moves(at: Position) -> List<Position> {
 
 fn main() {
   start = Position { stones: 7, is_heros_turn: true }
-  game = Arena.explore([start], owner, moves).reachability(at => at.stones == 0 and not at.is_heros_turn)
+  arena = Arena.explore([start], owner, moves)
+  game = arena.reachability(at => at.stones == 0 and not at.is_heros_turn)
 
   solution = game.solve()
   if solution.winning_move(start) is some(next) { Console.print("leave {next.stones}") }  // leave 6
 
   // Is it enough to always take as many as you can?
   game.check_strategy(:hero, [start], at => copy moves(at).last()) catch :beaten(defeat) {
-    Console.print("no: {defeat.play.map(at => at.stones)}")  // no: [7, 5, 4, 2, 0]
+    Console.print("no: {defeat.play.map(at => at.stones)}")  // no: [7, 5, 3, 1, 0]
   }
 }
 ```

@@ -34,6 +34,57 @@ test "the checker rejects just the strategies that can be beaten, and shows how"
   expect accepted > 1000 and rejected > 1000
 }
 
+test "one losing state spoils a region, wherever it's listed" {
+  goal = each(Goal.all)
+  var rng = random.new(6), late_rejections = 0
+  for round in 0..300 {
+    model = Model.random(edit rng, goal, 1 + round % 12)
+    solution = model.game().solve()
+    strategy = List.filled_by(model.states.size, state => solution.winning_move(state))
+    player = Player.all[rng.below(2)]
+    var won = solution.region(player)
+    rng.shuffle(edit won)
+    expect defeat_of(model, player, won, strategy) is none
+
+    for lost in solution.region(player.opponent()) {
+      at = rng.below(won.size + 1)
+      defeat = defeat_of(model, player, won[..at] + [lost] + won[at..], strategy)
+      expect defeat is some(found) and found.play[0] == lost
+      if at >= 4 { late_rejections += 1 }
+    }
+  }
+
+  expect late_rejections > 20
+}
+
+test "a solution is accepted for a changed game just if it still wins everywhere" {
+  goal = each(Goal.all)
+  var rng = random.new(7), accepted = 0, rejected = 0
+  for round in 0..2000 {
+    var model = Model.random(edit rng, goal, 1 + round % 10)
+    size = model.states.size
+    solution = model.game().solve()
+    strategy = List.filled_by(size, state => solution.winning_move(state))
+    model.states[rng.below(size)] = Model.random(edit rng, goal, size).states[0]
+
+    still_wins = Player.all.all(player => {
+      solution.region(player).all(start => model.always_wins(player, strategy, start))
+    })
+
+    model.game().check(solution) catch :beaten(defeat) {
+      expect not still_wins and solution.winner(defeat.play[0]) == defeat.loser
+      expect_real(defeat, model, strategy)
+      rejected += 1
+      continue
+    }
+
+    expect still_wins
+    accepted += 1
+  }
+
+  expect accepted > 300 and rejected > 300
+}
+
 // It's usually legal, but may be missing, illegal or to a state that doesn't exist.
 fn random_move(edit rng: random.Rng, state: State, state_count: Size) -> Int? {
   match rng.below(20) {
@@ -93,6 +144,13 @@ test "putting off the target forever is a defeat" {
     play: [0, 0],
     ending: :loops_from(0),
   })
+}
+
+test "an unknown state is refused, wherever it's listed" {
+  game = Arena<Int>.new([0, 1, 2, 3], _ => :hero, state => [state]).safety(_ => true)
+  var region: List<Int> = [0, 1, 2, 3]
+  region.insert(each(0..5), 9)
+  expect game.check_strategy(:hero, region, state => state) fails :unknown_state(9)
 }
 
 test "another game's solution is rejected" {

@@ -1,7 +1,7 @@
 // Solves games of a million states, in shapes that would take hours if a step were quadratic, and
 // would overflow the stack if one recursed. `solve` checks each answer itself.
 
-import games { Arena, Game, Player }
+import games { Arena, Defeat, Ending, Game, Player }
 import random
 
 const million = 1_000_000
@@ -22,6 +22,25 @@ fn timed_solve(name: Str, game: Game<Int>) -> Size {
 
 fn expect_wins(name: Str, game: Game<Int>, expected: Size) {
   if timed_solve(name, game) != expected { panic("the hero should win {expected} states") }
+}
+
+// Expects the hero's strategy to be beaten by just this play.
+fn expect_beaten(
+  name: Str,
+  game: Game<Int>,
+  region: [Int],
+  strategy: fn(Int) -> Int?,
+  play: [Int],
+  ending: Ending,
+) {
+  began = Clock.monotonic()
+  game.check_strategy(:hero, region, strategy) catch :beaten(defeat) {
+    Console.print("{name}: beaten in {(Clock.monotonic() - began).ms()} ms")
+    if defeat != (Defeat { loser: :hero, play, ending }) { panic("that's the wrong defeat") }
+    return
+  }
+
+  panic("the strategy should be beaten")
 }
 
 // The attractor grows by one state at a time.
@@ -73,10 +92,53 @@ fn tangle() {
   _ = timed_solve("random, a million priorities", arena.parity(state => state))
 }
 
+// The hero walks down a line of states, and the strategy goes wrong only at its far end.
+fn beaten_at_the_end() {
+  arena = Arena<Int>.new(numbers(million), _ => :hero, state => [max(state - 1, 0), million - 1])
+  walk = numbers(million).reversed()
+  (safety, reachability) = (arena.safety(state => state != 0), arena.reachability(_ => false))
+
+  expect_beaten("line, unsafe", safety, [million - 1], state => state - 1, walk, :lost)
+  expect_beaten(
+    "line, stuck",
+    reachability,
+    [million - 1],
+    state => state - 1,
+    walk,
+    :no_legal_move,
+  )
+  expect_beaten(
+    "line, short loop",
+    reachability,
+    [million - 1],
+    state => max(state - 1, 0),
+    walk + [0],
+    :loops_from(million - 1),
+  )
+  expect_beaten(
+    "line, long loop",
+    arena.parity(state => state),
+    [million - 1],
+    state => (state - 1).floor_mod(million),
+    walk + [million - 1],
+    :loops_from(0),
+  )
+}
+
+// Every state is claimed, and only the last of them loses.
+fn beaten_from_the_last() {
+  last = million - 1
+  arena = Arena<Int>.new(numbers(million), alternate, state => [state])
+  game = arena.parity(state => Int(state == last))
+  expect_beaten("islands", game, numbers(million), state => state, [last, last], :loops_from(0))
+}
+
 fn main() {
   chain()
   hub()
   ring()
   ladder()
   tangle()
+  beaten_at_the_end()
+  beaten_from_the_last()
 }

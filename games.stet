@@ -5,6 +5,8 @@
 
 pub module
 
+part src/meaning
+
 import graph { Graph }
 import ./src/checker
 import ./src/numbered
@@ -20,6 +22,7 @@ pub type Arena<S: Ordered + Copy + Owned> {
   states: Frozen<List<S>>,
   numbered: Frozen<numbered.Arena>,
 }
+  claim is_increasing(@states), @states.size == @numbered.owners.size
 
 pub type ArenaError<S> =
   // A move leads to a state that wasn't listed.
@@ -40,14 +43,45 @@ ArenaError<S: Shown> is Shown {
 // once for each distinct state.
 pub fn Arena.new(states: [S], owner: fn(S) -> Player, moves: fn(S) -> List<S>) -> Arena<S>
     fails ArenaError<S> {
+  // No state, owner or move is dropped or made up.
+  claim if succeeds {
+    has_all(result.states, states) and has_all(states, result.states)
+  }
+
+  claim if succeeds { result.is_described_by(owner, moves) }
+
+  // Only a faulty description is refused.
+  claim if fails :unordered_state(state) { state != state }
+  claim if fails :unknown_target(from, to) {
+    states.has(from) and moves(from).has(to) and not states.has(to)
+  }
+
+  claim if fails {
+    states.any(state => state != state) or not is_closed(states, moves)
+  }
+
   if states.first_where(state => state != state) is some(state) { fail :unordered_state(state) }
 
-  var ordered = states.sorted()
-  ordered.dedup()
-
+  ordered = distinct_in_order(states)
   var edges = Graph.new()
-  for state in ordered {
-    for target in moves(state) {
+  for number, state in ordered {
+    invariant edges.node_count == number, edges.first_edge(number) == edges.targets.size
+    invariant every from in 0..number {
+      edges.first_edge(from) <= edges.first_edge(from + 1) <= edges.targets.size
+    }
+
+    invariant every from in 0..number {
+      are_numbers_of(ordered, edges.successors(from), moves(ordered[from]))
+    }
+
+    spec before = edges
+    targets = moves(state)
+    for done, target in targets {
+      invariant edges.node_count == number, edges.targets.size == before.targets.size + done
+      invariant every from in 0..number + 1 { edges.first_edge(from) == before.first_edge(from) }
+      invariant edges.targets[..before.targets.size] == before.targets
+      invariant are_numbers_of(ordered, edges.targets[before.targets.size..], targets[..done])
+
       edges.add(number_of(ordered, target) else fail :unknown_target(state, target))
     }
 
@@ -65,24 +99,52 @@ pub fn Arena.explore<S: Ordered + Key + Copy + Owned>(
   owner: fn(S) -> Player,
   moves: fn(S) -> List<S>,
 ) -> Arena<S> fails ArenaError<S> {
-  Arena.new(graph.reachable(starts, moves).keys(), owner, moves)
+  claim succeeds and has_all(result.states, starts) and result.is_described_by(owner, moves)
+
+  // It has no state that play can't reach.
+  claim succeeds and every region: List<S> {
+    if has_all(region, starts) and is_closed(region, moves) { has_all(region, result.states) }
+  }
+
+  found = graph.reachable(starts, moves).keys()
+  prove is_closed(found, moves)
+  prove every region: List<S> {
+    if has_all(region, starts) and is_closed(region, moves) { has_all(region, found) }
+  } by {
+    prove every at in 0..found.size { region.has(found[at]) }
+  }
+
+  Arena.new(found, owner, moves)
 }
 
 // Every state, in increasing order.
-pub fn Arena.states(self) -> [S] { @states }
+pub fn Arena.states(self) -> [S] {
+  claim identical(result, @states)
+
+  @states
+}
 
 // The hero has to bring the token to a target, which ends the play. The rival wins an endless one.
 pub fn Arena.reachability(self, is_target: fn(S) -> Bool) -> Game<S> {
+  claim result.is_played_on(self)
+  claim result.numbered.goal is :reach(targets) and targets == @states.map(is_target)
+
   @with_goal(:reach(@states.map(is_target)))
 }
 
 // The hero has to keep the token on safe states forever. Any other state ends the play.
 pub fn Arena.safety(self, is_safe: fn(S) -> Bool) -> Game<S> {
+  claim result.is_played_on(self)
+  claim result.numbered.goal is :stay_safe(safe) and safe == @states.map(is_safe)
+
   @with_goal(:stay_safe(@states.map(is_safe)))
 }
 
 // The hero has to make the highest priority that recurs endlessly an even one. Any Int will do.
 pub fn Arena.parity(self, priority: fn(S) -> Int) -> Game<S> {
+  claim result.is_played_on(self)
+  claim result.numbered.goal is :parity(priorities) and priorities == @states.map(priority)
+
   @with_goal(:parity(@states.map(priority)))
 }
 
@@ -92,6 +154,7 @@ fn Arena.with_goal(self, take goal: numbered.Goal) -> Game<S> {
 
 // An arena and a goal. It shares the arena's memory, so one arena can cheaply have many goals.
 pub type Game<S: Ordered + Copy + Owned> { states: Frozen<List<S>>, numbered: numbered.Game }
+  claim is_increasing(@states), @states.size == @numbered.state_count()
 
 // Finds each state's winner, and a strategy for each player that wins from all of their states.
 pub fn Game.solve(self) -> Solution<S> {
@@ -192,7 +255,25 @@ pub fn Solution.winning_move(self, state: S) -> S? {
   @states[try @numbered.choices[try number_of(@states, state)]]
 }
 
+fn distinct_in_order<S: Ordered + Copy + Owned>(states: [S]) -> List<S> {
+  proved require every state in states { state == state }
+  claim is_increasing(result) and has_all(result, states) and has_all(states, result)
+
+  prove is_strict_weak_order(states, (a, b) => a < b)
+  var ordered = states.sorted()
+  prove ordered.sorted((a, b) => a < b)
+  prove every state in ordered { state == state }
+  ordered.dedup()
+  prove ordered.sorted((a, b) => a < b)
+  prove every at in 1..ordered.size { ordered[at - 1] < ordered[at] }
+  ordered
+}
+
 fn number_of<S: Ordered>(ordered: [S], state: S) -> Size? {
+  claim if result is some(number) { number < ordered.size and ordered[number] == state }
+  claim if is_increasing(ordered) and ordered.has(state) { result is not none }
+
+  prove if is_increasing(ordered) { ordered.is_partitioned(other => other < state) }
   at = ordered.partition_point(other => other < state)
   if at < ordered.size and ordered[at] == state { at } else { none }
 }

@@ -5,7 +5,7 @@
 
 pub module
 
-part src/meaning
+part src/meaning, src/proofs/games
 
 import graph { Graph }
 import ./src/checker
@@ -160,10 +160,13 @@ pub type Game<S: Ordered + Copy + Owned> { states: Frozen<List<S>>, numbered: nu
 pub fn Game.solve(self) -> Solution<S> {
   // Each state's winner can't be beaten from there. This holds because every answer is checked.
   claim plays.is_solved(@numbered, result.numbered) and identical(result.states, @states)
+  claim @is_solved_by(result)
 
-  solution = solver.solve(@numbered)
-  if not checker.accepts(@numbered, solution) { panic("the solver's strategies win") }
-  Solution { states: @states, numbered: solution }
+  answer = solver.solve(@numbered)
+  if not checker.accepts(@numbered, answer) { panic("the solver's strategies win") }
+  solution = Solution { states: @states, numbered: answer }
+  proof answers_carry_over(self, solution)
+  solution
 }
 
 // Checks that a strategy, from whatever source, wins against any opponent from each state of a
@@ -233,16 +236,34 @@ pub type Solution<S: Ordered + Copy + Owned> {
   states: Frozen<List<S>>,
   numbered: numbered.Solution,
 }
+  claim is_increasing(@states), @states.size == @numbered.winners.size
 
 // Who can force a win from a state. It's none only if the state isn't in the arena.
 pub fn Solution.winner(self, state: S) -> Player? {
+  claim result == @winner_of(state)
+
   @numbered.winners[try number_of(@states, state)]
 }
 
 // The states from which a player can force a win, in increasing order.
 pub fn Solution.region(self, player: Player) -> List<S> {
+  claim is_increasing(result)
+  claim every state in result { @winner_of(state) == player }
+  claim every state in @states {
+    if @winner_of(state) == player { result.has(state) }
+  }
+
   var region = List<S>()
   for number, winner in @numbered.winners {
+    invariant is_increasing(region)
+    invariant every state in region {
+      any at in 0..number { @states[at] == state and @numbered.winners[at] == player }
+    }
+
+    invariant every at in 0..number {
+      if @numbered.winners[at] == player { region.has(@states[at]) }
+    }
+
     if winner == player { region.push(@states[number]) }
   }
 
@@ -252,6 +273,8 @@ pub fn Solution.region(self, player: Player) -> List<S> {
 // Where a state's owner should move in order to win. It's none if they can't force a win, if the
 // play ends at this state, or if the state isn't in the arena.
 pub fn Solution.winning_move(self, state: S) -> S? {
+  claim result == @move_from(state)
+
   @states[try @numbered.choices[try number_of(@states, state)]]
 }
 
@@ -271,7 +294,7 @@ fn distinct_in_order<S: Ordered + Copy + Owned>(states: [S]) -> List<S> {
 
 fn number_of<S: Ordered>(ordered: [S], state: S) -> Size? {
   claim if result is some(number) { number < ordered.size and ordered[number] == state }
-  claim if is_increasing(ordered) and ordered.has(state) { result is not none }
+  claim if is_increasing(ordered) { result == ordered.find(state) }
 
   prove if is_increasing(ordered) { ordered.is_partitioned(other => other < state) }
   at = ordered.partition_point(other => other < state)

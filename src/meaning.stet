@@ -3,10 +3,10 @@
 
 part of games
 
-// So no state is there twice, and each has one number.
+// So no state is there twice, none holds a NaN, and each has one number.
 spec fn is_increasing<S: Ordered>(states: [S]) -> Bool {
   every later in 0..states.size {
-    every earlier in 0..later { states[earlier] < states[later] }
+    states[later] == states[later] and every earlier in 0..later { states[earlier] < states[later] }
   }
 }
 
@@ -35,4 +35,35 @@ spec fn is_closed<S: Ordered>(region: [S], moves: fn(S) -> List<S>) -> Bool {
 
 spec fn Game.is_played_on(self, arena: Arena<S>) -> Bool {
   identical(@states, arena.states) and identical(@numbered.arena, arena.numbered)
+}
+
+// Nobody can beat a player who follows this strategy from `start`.
+spec fn Game.wins_from(self, player: Player, strategy: fn(S) -> S?, start: S) -> Bool {
+  @states.find(start) is some(number)
+    and plays.wins_from(@numbered, player, @choices_of(strategy), number)
+}
+
+// A strategy, in numbers. A move to a state that isn't in the game counts as no move.
+spec fn Game.choices_of(self, strategy: fn(S) -> S?) -> [u32?] {
+  @states.map(state => choice_of(@states, strategy(state)))
+}
+
+spec fn choice_of<S: Ordered>(states: [S], move: S?) -> u32? {
+  if move is some(target) and states.find(target) is some(number) { u32.of(number) } else { none }
+}
+
+// Every state has a winner, who wins from there by making the solution's moves.
+spec fn Game.is_solved_by(self, solution: Solution<S>) -> Bool {
+  every state in @states {
+    solution.winner_of(state) is some(winner)
+      and @wins_from(winner, from => solution.move_from(from), state)
+  }
+}
+
+spec fn Solution.winner_of(self, state: S) -> Player? {
+  @numbered.winners.get(try @states.find(state))
+}
+
+spec fn Solution.move_from(self, state: S) -> S? {
+  @states.get(try try @numbered.choices.get(try @states.find(state)))
 }

@@ -1,6 +1,8 @@
 // What it means for a strategy to win. The claims are written in these terms, which are never
 // compiled. They read each goal for themselves, and don't use `Game.winner_at` or `Game.priority`.
 
+part proofs/plays
+
 import ./numbered { Game, Player, Solution }
 
 // Every state has a winner, who wins from there by following the solution's choices.

@@ -174,6 +174,14 @@ pub fn Game.solve(self) -> Solution<S> {
 // is called once for each state that the player owns, and may return none wherever it isn't needed.
 pub fn Game.check_strategy(self, player: Player, region: [S], strategy: fn(S) -> S?)
     fails Rejection<S> {
+  // A strategy that can be beaten from any state of the region is never accepted.
+  claim if succeeds {
+    every start in region { @wins_from(player, strategy, start) }
+  }
+
+  claim if fails :unknown_state(state) { not @states.has(state) }
+  claim never fails :no_winner(_)
+
   starts =
     region.map(state => Int(number_of(@states, state) else fail Rejection<S>.unknown_state(state)))
   choices: List<u32?> = List.filled_by(@states.size, number => {
@@ -181,6 +189,7 @@ pub fn Game.check_strategy(self, player: Player, region: [S], strategy: fn(S) ->
     u32(try number_of(@states, try strategy(@states[number])))
   })
 
+  proof plays.only_legal_choices_matter(@numbered, player, choices, @choices_of(strategy))
   if checker.find_defeat(@numbered, player, starts, choices) is some(defeat) {
     play = defeat.play.map(number => @states[number])
     fail :beaten(Defeat { loser: player, play, ending: defeat.ending })
@@ -189,6 +198,8 @@ pub fn Game.check_strategy(self, player: Player, region: [S], strategy: fn(S) ->
 
 // Checks that a solution gives every state a winner, whose strategy wins from there.
 pub fn Game.check(self, solution: Solution<S>) fails Rejection<S> {
+  claim if succeeds { @is_solved_by(solution) }
+
   if @states.first_where(state => solution.winner(state) is none) is some(state) {
     fail :no_winner(state)
   }

@@ -13,7 +13,8 @@ pub fn Player.opponent(self) -> Player {
   }
 }
 
-pub data Arena { owners: List<Player>, moves: Graph } where owners.size == moves.node_count
+pub data Arena { owners: List<Player>, moves: Graph }
+  where owners.size == moves.node_count, moves.targets.all(target => target < owners.size)
 
 // Each list has an item for each state.
 pub type Goal = reach(List<Bool>) | stay_safe(List<Bool>) | parity(List<Int>)

@@ -61,6 +61,17 @@ pub spec fn has_move(game: Game, from: Int, to: Int) -> Bool {
   is_state(game, from) and any target in game.arena.moves.successors(from) { target == to }
 }
 
+// The moves that can be played from a state. An ending has none, even if the arena gives it some.
+pub spec fn moves_from(game: Game, from: Int) -> [u32] {
+  claim every to in result { is_state(game, to) }
+
+  if is_state(game, from) and not is_over(game, from) {
+    game.arena.moves.successors(from)
+  } else {
+    []
+  }
+}
+
 // Play ends at a target, an unsafe state or a dead end.
 pub spec fn is_over(game: Game, state: Int) -> Bool {
   is_target(game, state)

@@ -1,7 +1,7 @@
 // Finds each state's winner, and a winning strategy for each player.
 
-import graph { Graph }
 import ./numbered { Game, Player, Solution, favored_by }
+import ./predecessors { Predecessors }
 
 pub fn solve(game: Game) -> Solution {
   var solver = Solver(game)
@@ -22,8 +22,7 @@ pub fn solve(game: Game) -> Solution {
 // Removing states from a subgame just swaps them to its front, so subgames need no memory.
 type Solver {
   game: read Game,
-  // The states that can move to each state. Play stops at an ending, so its moves are left out.
-  predecessors: Graph,
+  predecessors: Predecessors,
   order: List<u32>,
   // Where each state is in `order`.
   positions: List<u32>,
@@ -38,9 +37,7 @@ fn Solver.new(game: Game) -> Solver {
   count = game.state_count()
   Solver {
     game,
-    predecessors: game.arena.moves
-      .filter_edges((from, _) => game.winner_at(from) is none)
-      .reversed(),
+    predecessors: Predecessors(game),
     order: List.filled_by(count, state => u32(state)),
     positions: List.filled_by(count, state => u32(state)),
     escapes: List.filled(count, 0),
@@ -111,7 +108,7 @@ fn Solver.attract(edit self, player: Player, start: Size, targets: [u32]) -> Siz
     next += 1
     @winners[state] = player
 
-    for from in @predecessors.successors(state) {
+    for from in @predecessors.of_state(state) {
       if @positions[from] < end { continue }
 
       if @game.arena.owners[from] == player {

@@ -1,0 +1,129 @@
+// A game's moves, turned around. `Graph.reversed` does the same, but claims nothing about its
+// edges, and the solver's proof needs to know that each move is there exactly once.
+
+part proofs/predecessors
+
+import ./numbered { Game }
+import ./plays { moves_from }
+
+// The moves to state n come from `sources[offsets[n]..offsets[n + 1]]`.
+pub type Predecessors { offsets: List<Size>, sources: List<u32> }
+
+// The states that can move to this one, in order, and each as often as it lists that move.
+pub fn Predecessors.of_state(self, state: Size) -> [u32] {
+  @sources[@offsets[state]..@offsets[state + 1]]
+}
+
+pub spec fn Predecessors.are_of(self, game: Game) -> Bool {
+  opaque
+  @offsets.size == game.state_count() + 1 and every to in 0..game.state_count() {
+    @offsets[to] <= @offsets[to + 1] <= @sources.size
+      and @of_state(to) == sources_of(game, to, game.state_count())
+  }
+}
+
+// A counting sort of the moves by their targets.
+pub fn Predecessors.new(game: Game) -> Predecessors {
+  claim result.are_of(game)
+
+  count = game.state_count()
+  offsets = running_totals(in_degrees(game))
+  var sources = List.filled(offsets[count], u32(0)), ends = copy offsets[..count]
+  for from in 0..count {
+    invariant sources.size == offsets[count], ends.size == count
+    invariant every to in 0..count {
+      offsets[to] <= ends[to] <= offsets[to + 1]
+        and sources[offsets[to]..ends[to]] == sources_of(game, to, from)
+    }
+
+    moves = playable_moves(game, from)
+    for done, target in moves {
+      invariant sources.size == offsets[count], ends.size == count
+      invariant every to in 0..count {
+        offsets[to] <= ends[to] <= offsets[to + 1]
+          and sources[offsets[to]..ends[to]]
+            == sources_of(game, to, from) + repeated(u32(from), moves[..done].count_of(u32(to)))
+      }
+
+      proof sources_grow(game, target, from + 1, count)
+      prove moves[..done].count_of(target) < moves.count_of(target)
+      prove ends[target] < offsets[target + 1]
+      add_source(edit sources, edit ends, offsets, u32(from), target)
+    }
+  }
+
+  Predecessors { offsets, sources }
+}
+
+fn add_source(edit sources: [u32], edit ends: [Size], offsets: [Size], from: u32, target: u32) {
+  proved require offsets.size == ends.size + 1,
+    target < ends.size,
+    ends[target] < offsets[target + 1]
+  proved require every to in 0..ends.size {
+    offsets[to] <= ends[to] <= offsets[to + 1] <= sources.size
+  }
+
+  proved require every later in 0..offsets.size {
+    every earlier in 0..later { offsets[earlier] <= offsets[later] }
+  }
+
+  claim every to in 0..ends.size {
+    ends[to] == (old ends)[to] + Int(to == target)
+      and sources[offsets[to]..ends[to]]
+        == (old sources)[offsets[to]..(old ends)[to]] + if to == target { [from] } else { [] }
+  }
+
+  sources[ends[target]] = from
+  ends[target] += 1
+}
+
+// Play stops at an ending, so its moves are left out.
+fn playable_moves(game: Game, from: Size) -> [u32] {
+  require from < game.state_count()
+  claim result == moves_from(game, from)
+
+  moves = game.arena.moves.successors(from)
+  if game.winner_at(from) is none { moves } else { moves[..0] }
+}
+
+fn in_degrees(game: Game) -> List<Size> {
+  claim result.size == game.state_count()
+  claim every to, degree in result { degree == sources_of(game, to, game.state_count()).size }
+
+  var degrees = List<Size>.filled(game.state_count(), 0)
+  for from in 0..game.state_count() {
+    invariant every to, degree in degrees { degree == sources_of(game, to, from).size }
+
+    moves = playable_moves(game, from)
+    for done, target in moves {
+      invariant every to, degree in degrees {
+        degree == sources_of(game, to, from).size + moves[..done].count_of(u32(to))
+      }
+
+      degrees[target] += 1
+    }
+  }
+
+  degrees
+}
+
+// Returns 0, and then the total after each item.
+fn running_totals(sizes: [Size]) -> List<Size> {
+  claim result.size == sizes.size + 1, result[0] == 0
+  claim every at, size in sizes { result[at + 1] == result[at] + size }
+  claim every later in 0..result.size {
+    every earlier in 0..later { result[earlier] <= result[later] }
+  }
+
+  var totals = List<Size>.filled(sizes.size + 1, 0)
+  for at, size in sizes {
+    invariant totals[0] == 0, every done in 0..at { totals[done + 1] == totals[done] + sizes[done] }
+    invariant every later in 0..at + 1 {
+      every earlier in 0..later { totals[earlier] <= totals[later] }
+    }
+
+    totals[at + 1] = totals[at] + size
+  }
+
+  totals
+}

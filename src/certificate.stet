@@ -5,6 +5,7 @@ part proofs/certificate
 
 import ./numbered { Game, Player, favored_by }
 import ./plays
+import ./proofs/loops { favors, priority_of }
 
 // Some of a game's states, in an order that shows that the player wins every loop among them. Each
 // move that the strategy allows goes either to an earlier state, or to one whose priority favors

@@ -1,6 +1,9 @@
 // Finds each state's winner, and a winning strategy for each player.
 
+part proofs/attractors
+
 import ./numbered { Game, Player, Solution, favored_by }
+import ./plays { moves_from }
 import ./predecessors { Predecessors }
 
 pub fn solve(game: Game) -> Solution {
@@ -32,6 +35,9 @@ type Solver {
   winners: List<Player>,
   choices: List<u32?>,
 }
+  claim @order.size == @game.state_count(), are_inverse(@order, @positions)
+  claim @escapes.size == @order.size, @winners.size == @order.size, @choices.size == @order.size
+  claim @predecessors.are_of(@game)
 
 fn Solver.new(game: Game) -> Solver {
   count = game.state_count()
@@ -94,34 +100,114 @@ fn Solver.top_states(self, start: Size) -> (Player, List<u32>) {
 // one. Returns the start of the subgame that's left. It takes time linear in the subgame's states
 // and the moves to and from them.
 fn Solver.attract(edit self, player: Player, start: Size, targets: [u32]) -> Size {
-  for at in start..@order.size { @escapes[@order[at]] = 0 }
+  proved require @has_in_order(start, targets)
+  claim @keeps(old self, start), start + targets.size <= result <= @order.size
+  claim @begins_with(old self, start, targets)
+  claim @is_attractor(player, start, start + targets.size, result)
+
+  @gather(start, targets)
 
   // The attractor is `order[start..end]`, and the part from `next` on is the search's queue.
-  var next = start, end = start
-  for target in targets {
-    move_to(edit @order, edit @positions, target, end)
-    end += 1
+  spec first = start + targets.size
+  var next = start, end = start + targets.size
+  proof @nothing_is_counted(player, start, end)
+  while next < end {
+    invariant start <= next <= end, first <= end <= @order.size
+    invariant @keeps(old self, start), @begins_with(old self, start, targets)
+    invariant every state in 0..@order.size {
+      if start <= @at(state) < next { @winners[state] == player }
+    }
+
+    invariant @are_attracted(player, start, first, end), @are_counted(player, start, next, end, [])
+    decreases @order.size - next
+
+    end = @draw_in(player, start, proof_only(first), next, end)
+    next += 1
   }
 
-  while next < end {
-    state = @order[next]
-    next += 1
-    @winners[state] = player
+  proof @nothing_more_is_attracted(player, start, end)
+  end
+}
 
-    for from in @predecessors.of_state(state) {
-      if @positions[from] < end { continue }
+// Moves the targets to the front of the subgame, and forgets the last attractor's counts.
+fn Solver.gather(edit self, start: Size, targets: [u32]) {
+  proved require @has_in_order(start, targets)
+  claim @keeps(old self, start), @begins_with(old self, start, targets)
+  claim every state in 0..@order.size {
+    if @at(state) >= start { @escapes[state] == 0 }
+  }
 
-      if @game.arena.owners[from] == player {
-        @choices[from] = state
-      } else {
-        if @escapes[from] == 0 { @escapes[from] = @count_moves_within(from, start) }
-        @escapes[from] -= 1
-        if @escapes[from] > 0 { continue }
-      }
+  for at in start..@order.size {
+    invariant every done in start..at { @escapes[@order[done]] == 0 }
 
-      move_to(edit @order, edit @positions, from, end)
-      end += 1
+    @escapes[@order[at]] = 0
+  }
+
+  for done, target in targets {
+    invariant are_inverse(@order, @positions),
+      @order.size == (old self).order.size,
+      @keeps(old self, start)
+    invariant start + done <= @order.size
+    invariant every at in 0..done { @at(targets[at]) == start + at }
+    invariant every at in done..targets.size { @at(targets[at]) >= start + done }
+
+    move_to(edit @order, edit @positions, target, start + done)
+  }
+}
+
+// Gives `player` the state at `next`, and queues those that are attracted once it's theirs. Returns
+// the queue's new end.
+fn Solver.draw_in(
+  edit self,
+  player: Player,
+  start: Size,
+  first: ProofOnly<Int>,
+  next: Size,
+  queued: Size,
+) -> Size {
+  proved require start <= next < queued <= @order.size, start <= first <= queued
+  proved require @are_attracted(player, start, first, queued),
+    @are_counted(player, start, next, queued, [])
+  claim queued <= result <= @order.size, @keeps_places(old self, queued)
+  claim @winners == (old self).winners.with_item_at((old self).order[next], player)
+  claim @are_attracted(player, start, first, result),
+    @are_counted(player, start, next + 1, result, [])
+
+  state = @order[next]
+  @winners[state] = player
+  proof @moves_become_pending(old self, player, start, next, queued)
+
+  var end = queued
+  sources = @predecessors.of_state(state)
+  for done, from in sources {
+    invariant queued <= end <= @order.size, @keeps_places(old self, queued)
+    invariant are_inverse(@order, @positions), @order.size == (old self).order.size
+    invariant @are_attracted(player, start, first, end)
+    invariant @are_counted(player, start, next + 1, end, sources[done..])
+
+    spec before = self
+    prove sources[done..] == [from] + sources[done + 1..]
+    if @positions[from] < end {
+      proof @move_is_counted(before, player, start, next + 1, end, end, from, sources[done + 1..])
+      continue
     }
+
+    proof @pending_move_counts(player, start, next + 1, end, from, sources[done + 1..])
+    if @game.arena.owners[from] == player {
+      @choices[from] = state
+    } else {
+      if @escapes[from] == 0 { @escapes[from] = @count_moves_within(from, start) }
+      @escapes[from] -= 1
+      if @escapes[from] > 0 {
+        proof @move_is_counted(before, player, start, next + 1, end, end, from, sources[done + 1..])
+        continue
+      }
+    }
+
+    move_to(edit @order, edit @positions, from, end)
+    proof @move_is_counted(before, player, start, next + 1, end, end + 1, from, sources[done + 1..])
+    proof @attractor_grows(before, player, start, first, end, from)
+    end += 1
   }
 
   end
@@ -129,12 +215,29 @@ fn Solver.attract(edit self, player: Player, start: Size, targets: [u32]) -> Siz
 
 // Swaps a state with the one at a position.
 fn move_to(edit order: [u32], edit positions: [u32], state: u32, position: Size) {
+  proved require are_inverse(order, positions), state < order.size, position < order.size
+  claim are_inverse(order, positions), positions[state] == position
+  claim every other in 0..order.size {
+    if other != state {
+      positions[other]
+        == if (old positions)[other] == position {
+          (old positions)[state]
+        } else {
+          (old positions)[other]
+        }
+    }
+  }
+
   displaced = order[position]
   order.swap(positions[state], position)
   positions.swap(state, displaced)
 }
 
 fn Solver.count_moves_within(self, state: u32, start: Size) -> Size {
+  proved require moves_from(@game, state).size > 0
+  claim result == @moves_past(state, start)
+
+  proof unfold @moves_past(state, start)
   @game.arena.moves.successors(state).count(target => @positions[target] >= start)
 }
 

@@ -1,19 +1,19 @@
 // Finds each state's winner, and a winning strategy for each player.
 
-part proofs/attractors
+part proofs/attractors, proofs/zielonka
 
 import ./numbered { Game, Player, Solution, favored_by }
 import ./plays { moves_from }
 import ./predecessors { Predecessors }
+import ./proofs/loops { favors, priority_of }
 
 pub fn solve(game: Game) -> Solution {
-  var solver = Solver(game)
+  // Each state's winner can't be beaten from there.
+  claim plays.is_solved(game, result)
 
-  var start: Size = 0
-  for player in Player.all {
-    endings = solver.subgame(start).filter(state => game.winner_at(state) == player)
-    start = solver.attract(player, start, endings)
-  }
+  var solver = Solver(game)
+  after_heros = solver.attract_endings(:hero, 0)
+  start = solver.attract_endings(:rival, after_heros)
 
   // What's left has no endings. For reachability and safety it also has just one priority, so this
   // takes a single round.
@@ -40,6 +40,8 @@ type Solver {
   claim @predecessors.are_of(@game)
 
 fn Solver.new(game: Game) -> Solver {
+  claim identical(result.game, game), result.is_settled(0, 0), result.can_stay(0)
+
   count = game.state_count()
   Solver {
     game,
@@ -54,43 +56,183 @@ fn Solver.new(game: Game) -> Solver {
 
 fn Solver.subgame(self, start: Size) -> [u32] { @order[start..] }
 
+// Gives `player` the endings that they win, and the attractor of those. Returns the start of the
+// subgame that's left.
+fn Solver.attract_endings(edit self, player: Player, start: Size) -> Size {
+  proved require @is_settled(0, start), @can_stay(start)
+  claim @is_settled(0, result), @can_stay(result), identical(@game, (old self).game)
+  claim every state in 0..@order.size {
+    if @at(state) >= result {
+      (old self).at(state) >= start and @game.winner_at(state) != player
+    }
+  }
+
+  endings = @subgame(start).filter(state => @game.winner_at(state) == player)
+  end = @attract(player, start, endings)
+  proof {
+    @only_targets_are_first(old self, start, endings)
+    @endings_are_won(player, start, start + endings.size)
+    @attractor_is_settled(player, start, start + endings.size, end)
+    @settled_is_kept(old self, 0, start)
+    @settled_parts_join(0, start, end)
+    @play_can_stay_out(old self, player, start, start + endings.size, end)
+  }
+
+  end
+}
+
 // A subgame whose top priorities favor `player`. It's waiting for the solution of what's left
-// without their attractor.
-data Round { start: Size, player: Player }
+// without their attractor. It was itself left by settling `order[base..start]`.
+data Round { base: ProofOnly<Int>, start: Size, player: Player }
 
 // Zielonka's algorithm. It can go as deep as there are priorities, so it keeps its own stack.
 fn Solver.solve_endless(edit self, first: Size) {
+  proved require @is_settled(0, first), @can_stay(first), @is_endless(first)
+  claim @is_settled(0, @order.size), identical(@game, (old self).game)
+
   var rounds = List<Round>(), start = first
+  spec var base = 0
   loop {
-    while start < @order.size {
-      (player, top) = @top_states(start)
-      rounds.push(Round { start, player })
-      for state in top { @choose_any_move(state, start) }
-      start = @attract(player, start, top)
+    invariant identical(@game, (old self).game), 0 <= base <= start <= @order.size
+    invariant @are_waiting(rounds, base), @is_settled(base, start)
+    invariant @can_stay(start), @is_endless(start)
+
+    spec before = self
+    if start < @order.size {
+      (player, end) = @open_round(start)
+      proof {
+        @waiting_is_kept(before, rounds, base)
+        @settled_is_kept(before, base, start)
+        @nothing_is_settled(end)
+      }
+
+      rounds.push(Round { base: proof_only(base), start, player })
+      start = end
+      spec base = end
+    } else {
+      round = rounds.pop() else return
+      start = @close_round(round, proof_only(base))
+      proof {
+        @waiting_is_kept(before, rounds, round.base)
+        @settled_is_kept(before, round.base, round.start)
+        @settled_parts_join(round.base, round.start, start)
+      }
+
+      spec base = round.base
+    }
+  }
+}
+
+// Gives a subgame's top states, and their attractor, to the player whom they favor. Returns that
+// player, and the start of the subgame that's left.
+fn Solver.open_round(edit self, start: Size) -> (Player, Size) {
+  proved require start < @order.size, @can_stay(start), @is_endless(start)
+  claim @keeps(old self, start),
+    start < result.1 <= @order.size,
+    @is_open(result.0, start, result.1)
+  claim @can_stay(result.1), @is_endless(result.1)
+
+  (player, top) = @top_states(start)
+  for done, state in top {
+    invariant identical(self, Solver { ..old self, choices: @choices }), @keeps(old self, start)
+    invariant every at in 0..done { @chooses_within(top[at], start) }
+
+    @choose_any_move(state, start)
+  }
+
+  spec before = self
+  end = @attract(player, start, top)
+  proof {
+    @play_can_stay_out(old self, player, start, start + top.size, end)
+    @only_targets_are_first(before, start, top)
+    prove every state in 0..@order.size {
+      if start <= @at(state) < start + top.size {
+        @is_top(player, start, state) and @chooses_within(state, start)
+      }
     }
 
-    // If the opponent won nothing further in, the round's player keeps the whole subgame. Otherwise
-    // the opponent's wins stand, and what's left without their attractor is solved afresh.
-    round = rounds.pop() else return
-    opponent = round.player.opponent()
-    lost = @subgame(round.start).filter(state => @winners[state] == opponent)
-    if not lost.is_empty() { start = @attract(opponent, round.start, lost) }
+    @round_is_open(player, start, start + top.size, end)
   }
+
+  (player, end)
+}
+
+// If the opponent won nothing further in, the round's player keeps the whole subgame. Otherwise the
+// opponent's wins stand, and what's left without their attractor has to be solved afresh. Returns
+// the start of that.
+fn Solver.close_round(edit self, round: Round, inner: ProofOnly<Int>) -> Size {
+  proved require round.start < inner <= @order.size
+  proved require @is_open(round.player, round.start, inner), @is_settled(inner, @order.size)
+  claim @keeps(old self, round.start),
+    round.start < result <= @order.size,
+    @is_settled(round.start, result)
+  claim @can_stay(result), @is_endless(result)
+
+  opponent = round.player.opponent()
+  lost = @subgame(round.start).filter(state => @winners[state] == opponent)
+  prove every state in 0..@order.size {
+    if @at(state) >= round.start and @winners[state] == opponent { lost.has(u32(state)) }
+  } by {
+    prove @order[round.start..][@at(state) - round.start] == state
+  }
+
+  if lost.is_empty() {
+    proof @round_is_won(round.player, round.start, inner)
+    return @order.size
+  }
+
+  end = @attract(opponent, round.start, lost)
+  proof {
+    @only_targets_are_first(old self, round.start, lost)
+    prove every state in lost { @is_won(round.start, round.start + lost.size, state) } by {
+      (old self).loss_stands(round.player, round.start, inner, state)
+      @loss_moves_forward(old self, round.start, lost, state)
+    }
+
+    @attractor_is_settled(opponent, round.start, round.start + lost.size, end)
+    unfold (old self).is_open(round.player, round.start, inner)
+    @play_can_stay_out(old self, opponent, round.start, round.start + lost.size, end)
+  }
+
+  end
 }
 
 // Returns the player whom a subgame's highest priority favors, and the states whose priority is
 // above all that favor the opponent. Those act as one priority, so one round can take them all.
 fn Solver.top_states(self, start: Size) -> (Player, List<u32>) {
+  proved require start < @order.size
+  claim result.1.size > 0, @has_in_order(start, result.1)
+  claim every state in result.1 { @is_top(result.0, start, state) }
+
   states = @subgame(start)
 
   var highest = Int.min_value()
-  for state in states { highest = max(highest, @game.priority(state)) }
+  for done, state in states {
+    invariant every at in 0..done { priority_of(@game, states[at]) <= highest }
+    invariant if done == 0 {
+      highest == Int.min_value()
+    } else {
+      any at in 0..done { priority_of(@game, states[at]) == highest }
+    }
+
+    highest = max(highest, @game.priority(state))
+  }
+
   player = favored_by(highest)
 
   var cutoff = Int.min_value()
-  for state in states {
+  for done, state in states {
+    invariant cutoff <= highest
+    invariant every at in 0..done {
+      favors(@game, player, states[at]) or priority_of(@game, states[at]) < cutoff
+    }
+
     priority = @game.priority(state)
     if favored_by(priority) != player { cutoff = max(cutoff, priority + 1) }
+  }
+
+  prove every state in 0..@order.size {
+    if @at(state) >= start { states[@at(state) - start] == state }
   }
 
   (player, states.filter(state => @game.priority(state) >= cutoff))
@@ -243,15 +385,31 @@ fn Solver.count_moves_within(self, state: u32, start: Size) -> Size {
 
 // Chooses a move that stays in the subgame.
 fn Solver.choose_any_move(edit self, state: u32, start: Size) {
+  proved require state < @order.size, any to in moves_from(@game, state) { @at(to) >= start }
+  claim @chooses_within(state, start)
+  claim identical(self, Solver {
+    ..old self,
+    choices: (old self).choices.with_item_at(state, @choices[state]),
+  })
+
   choice = @game.arena.moves.successors(state).first_where(target => @positions[target] >= start)
   @choices[state] = choice else panic("removing an attractor leaves no dead ends")
 }
 
 // Drops the choices that were made for a state's loser.
 fn Solver.into_solution(take self) -> Solution {
+  proved require @is_settled(0, @order.size)
+  claim plays.is_solved(@game, result)
+
+  spec before = self
   for state, owner in @game.arena.owners {
+    invariant every other in 0..@order.size {
+      if @is_owned_by(other, @winners[other]) { @choices[other] == before.choices[other] }
+    }
+
     if @winners[state] != owner { @choices[state] = none }
   }
 
+  proof before.winners_win(@choices)
   Solution { winners: @winners, choices: @choices }
 }

@@ -14,7 +14,9 @@ pub fn Player.opponent(self) -> Player {
 }
 
 pub data Arena { owners: List<Player>, moves: Graph }
-  where owners.size == moves.node_count, moves.targets.all(target => target < owners.size)
+  where owners.size == moves.node_count,
+    moves.targets.all(target => target < owners.size),
+    every state in 0..owners.size { moves.first_edge(state) <= moves.first_edge(state + 1) }
 
 // Each list has an item for each state.
 pub type Goal = reach(List<Bool>) | stay_safe(List<Bool>) | parity(List<Int>)
@@ -30,6 +32,8 @@ pub fn Goal.state_count(self) -> Size {
 pub data Game { arena: Frozen<Arena>, goal: Goal } where goal.state_count() == arena.owners.size
 
 pub fn Game.state_count(self) -> Size { @arena.owners.size }
+
+pub fn Game.move_count(self) -> Size { @arena.moves.targets.size }
 
 // Returns the winner of a play that ends at this state, or none if play goes on from it.
 pub fn Game.winner_at(self, state: Size) -> Player? {

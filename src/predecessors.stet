@@ -87,18 +87,21 @@ fn playable_moves(game: Game, from: Size) -> [u32] {
 }
 
 fn in_degrees(game: Game) -> List<Size> {
-  claim result.size == game.state_count()
+  claim result.size == game.state_count(), result.sum() <= game.move_count()
   claim every to, degree in result { degree == sources_of(game, to, game.state_count()).size }
 
   var degrees = List<Size>.filled(game.state_count(), 0)
   for from in 0..game.state_count() {
     invariant every to, degree in degrees { degree == sources_of(game, to, from).size }
+    invariant degrees.sum() <= game.arena.moves.first_edge(from)
 
     moves = playable_moves(game, from)
     for done, target in moves {
       invariant every to, degree in degrees {
         degree == sources_of(game, to, from).size + moves[..done].count_of(u32(to))
       }
+
+      invariant degrees.sum() <= game.arena.moves.first_edge(from) + done
 
       degrees[target] += 1
     }
@@ -109,7 +112,8 @@ fn in_degrees(game: Game) -> List<Size> {
 
 // Returns 0, and then the total after each item.
 fn running_totals(sizes: [Size]) -> List<Size> {
-  claim result.size == sizes.size + 1, result[0] == 0
+  proved require sizes.sum() <= 1 << 48
+  claim result.size == sizes.size + 1, result[0] == 0, result[sizes.size] == sizes.sum()
   claim every at, size in sizes { result[at + 1] == result[at] + size }
   claim every later in 0..result.size {
     every earlier in 0..later { result[earlier] <= result[later] }
@@ -117,6 +121,7 @@ fn running_totals(sizes: [Size]) -> List<Size> {
 
   var totals = List<Size>.filled(sizes.size + 1, 0)
   for at, size in sizes {
+    invariant totals[at] == sizes[..at].sum()
     invariant totals[0] == 0, every done in 0..at { totals[done + 1] == totals[done] + sizes[done] }
     invariant every later in 0..at + 1 {
       every earlier in 0..later { totals[earlier] <= totals[later] }

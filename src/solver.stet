@@ -11,6 +11,10 @@ pub fn solve(game: Game) -> Solution {
   // Each state's winner can't be beaten from there.
   claim plays.is_solved(game, result)
 
+  // It always gets to an answer.
+  claim never panics
+  claim terminates
+
   var solver = Solver(game)
   after_heros = solver.attract_endings(:hero, 0)
   start = solver.attract_endings(:rival, after_heros)
@@ -96,6 +100,7 @@ fn Solver.solve_endless(edit self, first: Size) {
     invariant identical(@game, (old self).game), 0 <= base <= start <= @order.size
     invariant @are_waiting(rounds, base), @is_settled(base, start)
     invariant @can_stay(start), @is_endless(start)
+    decreases turns_to_close(rounds, @order.size) + turns_to_solve(@order.size - start)
 
     spec before = self
     if start < @order.size {
@@ -106,6 +111,7 @@ fn Solver.solve_endless(edit self, first: Size) {
         @nothing_is_settled(end)
       }
 
+      proof smaller_takes_fewer_turns(@order.size - end, @order.size - start - 1)
       rounds.push(Round { base: proof_only(base), start, player })
       start = end
       spec base = end
@@ -116,6 +122,7 @@ fn Solver.solve_endless(edit self, first: Size) {
         @waiting_is_kept(before, rounds, round.base)
         @settled_is_kept(before, round.base, round.start)
         @settled_parts_join(round.base, round.start, start)
+        smaller_takes_fewer_turns(@order.size - start, @order.size - round.start - 1)
       }
 
       spec base = round.base

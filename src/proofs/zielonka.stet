@@ -389,3 +389,28 @@ proof fn Solver.play_goes_well(self, player: Player, choices: [u32?], play: [Int
     loops.are_won(@game, player, @positions, play[at..])
   }
 }
+
+// The most turns of `solve_endless`'s loop that a subgame can take: one to open its round and one
+// to close it, each followed by a smaller subgame.
+spec fn turns_to_solve(size: Int) -> Int {
+  decreases size
+  claim result >= 0
+
+  if size <= 0 { 0 } else { 2 + 2 * turns_to_solve(size - 1) }
+}
+
+spec fn turns_to_close(rounds: [Round], size: Int) -> Int {
+  decreases rounds.size
+  claim result >= 0
+
+  round = rounds.last() else return 0
+  turns_to_close(rounds[..rounds.size - 1], size) + 1 + turns_to_solve(size - round.start - 1)
+}
+
+proof fn smaller_takes_fewer_turns(smaller: Int, size: Int) {
+  require smaller <= size
+  claim turns_to_solve(smaller) <= turns_to_solve(size)
+  decreases size - smaller
+
+  if smaller < size { smaller_takes_fewer_turns(smaller, size - 1) }
+}

@@ -90,13 +90,10 @@ loop. The proofs are about the game after its states have been numbered.
 - The checker never accepts a strategy that can be beaten from its claimed region. Its search isn't
   trusted: each acceptance is confirmed at run time by a small proved function.
 - No state can be won by both players, whatever their strategies.
-
-**Checked on every call**
-- `solve` gives every state a winner, whose strategy wins from there. It runs the checker on its own
-  answer, and would panic rather than return a wrong one.
+- `solve` always finishes, and gives every state a winner, whose strategy wins from there.
 
 **Only tested**
-- That neither of those checks ever panics. The solver is compared with a model that plays games out,
+- That the checker never panics. The solver is compared with a model that plays games out,
   on every parity game with three states and three priorities, and on thousands of random games for
   each goal.
 - That the checker rejects only strategies that can be beaten, and that its defeats are real plays.

@@ -158,13 +158,15 @@ pub type Game<S: Ordered + Copy + Owned> { states: Frozen<List<S>>, numbered: nu
 
 // Finds each state's winner, and a strategy for each player that wins from all of their states.
 pub fn Game.solve(self) -> Solution<S> {
-  // Each state's winner can't be beaten from there. This holds because every answer is checked.
+  // Each state's winner can't be beaten from there.
   claim plays.is_solved(@numbered, result.numbered) and identical(result.states, @states)
   claim @is_solved_by(result)
 
-  answer = solver.solve(@numbered)
-  if not checker.accepts(@numbered, answer) { panic("the solver's strategies win") }
-  solution = Solution { states: @states, numbered: answer }
+  // It always gets to an answer.
+  claim never panics
+  claim terminates
+
+  solution = Solution { states: @states, numbered: solver.solve(@numbered) }
   proof answers_carry_over(self, solution)
   solution
 }

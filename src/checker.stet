@@ -3,7 +3,7 @@
 
 import graph { Graph }
 import ./certificate
-import ./numbered { Game, Player, Solution }
+import ./numbered { Game, Player }
 import ./plays
 import ./ranking
 
@@ -52,18 +52,6 @@ pub fn find_defeat(game: Game, player: Player, starts: [Int], choices: [u32?]) -
   }
 
   none
-}
-
-pub fn accepts(game: Game, solution: Solution) -> Bool {
-  claim if result { plays.is_solved(game, solution) }
-
-  if solution.winners.size != game.state_count() { return false }
-
-  states = List.filled_by(game.state_count(), state => state)
-  hero_region = states.filter(state => solution.winners[state] == :hero)
-  rival_region = states.filter(state => solution.winners[state] == :rival)
-  find_defeat(game, :hero, hero_region, solution.choices) is none
-    and find_defeat(game, :rival, rival_region, solution.choices) is none
 }
 
 // Returns a shortest path to a state from any of the starts.

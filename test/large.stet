@@ -1,5 +1,5 @@
 // Solves games of a million states, in shapes that would take hours if a step were quadratic, and
-// would overflow the stack if one recursed. `solve` checks each answer itself.
+// would overflow the stack if one recursed. The checker has to accept each answer.
 
 import games { Arena, Defeat, Ending, Game, Player }
 import random
@@ -15,8 +15,15 @@ fn alternate(state: Int) -> Player {
 // Returns how many states the hero wins.
 fn timed_solve(name: Str, game: Game<Int>) -> Size {
   began = Clock.monotonic()
-  won = game.solve().region(:hero).size
-  Console.print("{name}: {(Clock.monotonic() - began).ms()} ms, and the hero wins {won}")
+  solution = game.solve()
+  solved = Clock.monotonic()
+  game.check(solution)
+
+  won = solution.region(:hero).size
+  (solving, checking) = (solved - began, Clock.monotonic() - solved)
+  Console.print(
+    "{name}: solved in {solving.ms()} ms, checked in {checking.ms()} ms, hero wins {won}"
+  )
   won
 }
 

@@ -7,6 +7,7 @@ pub module
 
 part src/meaning, src/proofs/games
 
+import cost
 import graph { Graph }
 import ./src/checker
 import ./src/numbered
@@ -165,6 +166,9 @@ pub fn Game.solve(self) -> Solution<S> {
   // It always gets to an answer.
   claim never panics
   claim terminates
+
+  // Reachability and safety take time linear in the states and moves.
+  claim if @numbered.goal is not :parity(_) { cost.steps() <= 100 * @numbered.size() }
 
   solution = Solution { states: @states, numbered: solver.solve(@numbered) }
   proof answers_carry_over(self, solution)

@@ -1,7 +1,8 @@
 // Finds each state's winner, and a winning strategy for each player.
 
-part proofs/attractors, proofs/zielonka
+part proofs/attractors, proofs/zielonka, proofs/linear_time
 
+import cost
 import ./numbered { Game, Player, Solution, favored_by }
 import ./plays { moves_from }
 import ./predecessors { Predecessors }
@@ -14,6 +15,9 @@ pub fn solve(game: Game) -> Solution {
   // It always gets to an answer.
   claim never panics
   claim terminates
+
+  // Reachability and safety take linear time.
+  claim if game.goal is not :parity(_) { cost.steps() <= 100 * game.size() }
 
   var solver = Solver(game)
   after_heros = solver.attract_endings(:hero, 0)
@@ -45,6 +49,7 @@ type Solver {
 
 fn Solver.new(game: Game) -> Solver {
   claim identical(result.game, game), result.is_settled(0, 0), result.can_stay(0)
+  claim cost.steps() <= 20 * game.size()
 
   count = game.state_count()
   Solver {
@@ -71,6 +76,8 @@ fn Solver.attract_endings(edit self, player: Player, start: Size) -> Size {
     }
   }
 
+  claim cost.steps() <= 12 * @game.size()
+
   endings = @subgame(start).filter(state => @game.winner_at(state) == player)
   end = @attract(player, start, endings)
   proof {
@@ -93,6 +100,7 @@ data Round { base: ProofOnly<Int>, start: Size, player: Player }
 fn Solver.solve_endless(edit self, first: Size) {
   proved require @is_settled(0, first), @can_stay(first), @is_endless(first)
   claim @is_settled(0, @order.size), identical(@game, (old self).game)
+  claim if @game.goal is not :parity(_) { cost.steps() <= 40 * @game.size() }
 
   var rounds = List<Round>(), start = first
   spec var base = 0
@@ -100,6 +108,18 @@ fn Solver.solve_endless(edit self, first: Size) {
     invariant identical(@game, (old self).game), 0 <= base <= start <= @order.size
     invariant @are_waiting(rounds, base), @is_settled(base, start)
     invariant @can_stay(start), @is_endless(start)
+
+    // With just one priority, it opens a round that takes every state, and then closes it.
+    invariant if @game.goal is not :parity(_) {
+      match rounds {
+        [] => cost.steps() <= if start < @order.size { 0 } else { 30 * @game.size() }
+        [round] => start == @order.size
+          and @all_go_to(round.player, round.start)
+          and cost.steps() <= 25 * @game.size()
+        else => false
+      }
+    }
+
     decreases turns_to_close(rounds, @order.size) + turns_to_solve(@order.size - start)
 
     spec before = self
@@ -138,13 +158,21 @@ fn Solver.open_round(edit self, start: Size) -> (Player, Size) {
     start < result.1 <= @order.size,
     @is_open(result.0, start, result.1)
   claim @can_stay(result.1), @is_endless(result.1)
+  claim if @game.goal is not :parity(_) { result.1 == @order.size and @all_go_to(result.0, start) }
+  claim cost.steps() <= 20 * @game.size()
 
   (player, top) = @top_states(start)
+  spec setup = cost.steps()
+  spec entry = self
+  proof @no_moves_are_extra()
   for done, state in top {
+    invariant cost.steps()
+      <= setup + 2 * done + entry.moves_before(entry.place_of(top, done), @order.size)
     invariant identical(self, Solver { ..old self, choices: @choices }), @keeps(old self, start)
     invariant every at in 0..done { @chooses_within(top[at], start) }
 
     @choose_any_move(state, start)
+    proof entry.moves_before_grow(state, entry.place_of(top, done + 1), @order.size)
   }
 
   spec before = self
@@ -174,6 +202,9 @@ fn Solver.close_round(edit self, round: Round, inner: ProofOnly<Int>) -> Size {
     round.start < result <= @order.size,
     @is_settled(round.start, result)
   claim @can_stay(result), @is_endless(result)
+  claim if (old self).all_go_to(round.player, round.start) {
+    result == @order.size and cost.steps() <= 3 * @game.size()
+  }
 
   opponent = round.player.opponent()
   lost = @subgame(round.start).filter(state => @winners[state] == opponent)
@@ -210,6 +241,8 @@ fn Solver.top_states(self, start: Size) -> (Player, List<u32>) {
   proved require start < @order.size
   claim result.1.size > 0, @has_in_order(start, result.1)
   claim every state in result.1 { @is_top(result.0, start, state) }
+  claim if @game.goal is not :parity(_) { result.1.size == @order.size - start }
+  claim cost.steps() <= 5 * @game.size()
 
   states = @subgame(start)
 
@@ -230,6 +263,7 @@ fn Solver.top_states(self, start: Size) -> (Player, List<u32>) {
   var cutoff = Int.min_value()
   for done, state in states {
     invariant cutoff <= highest
+    invariant if @game.goal is not :parity(_) { cutoff == Int.min_value() }
     invariant every at in 0..done {
       favors(@game, player, states[at]) or priority_of(@game, states[at]) < cutoff
     }
@@ -253,6 +287,7 @@ fn Solver.attract(edit self, player: Player, start: Size, targets: [u32]) -> Siz
   claim @keeps(old self, start), start + targets.size <= result <= @order.size
   claim @begins_with(old self, start, targets)
   claim @is_attractor(player, start, start + targets.size, result)
+  claim cost.steps() <= 8 * @game.size()
 
   @gather(start, targets)
 
@@ -260,7 +295,10 @@ fn Solver.attract(edit self, player: Player, start: Size, targets: [u32]) -> Siz
   spec first = start + targets.size
   var next = start, end = start + targets.size
   proof @nothing_is_counted(player, start, end)
+  proof @work_is_linear(next, end)
   while next < end {
+    invariant cost.steps() + 2 * @unsearched(next, @order.size) + @uncounted(end, @order.size)
+      <= 6 * @game.size() + 2 * next
     invariant start <= next <= end, first <= end <= @order.size
     invariant @keeps(old self, start), @begins_with(old self, start, targets)
     invariant every state in 0..@order.size {
@@ -270,7 +308,10 @@ fn Solver.attract(edit self, player: Player, start: Size, targets: [u32]) -> Siz
     invariant @are_attracted(player, start, first, end), @are_counted(player, start, next, end, [])
     decreases @order.size - next
 
+    spec before = self
+    spec queued = end
     end = @draw_in(player, start, proof_only(first), next, end)
+    proof @state_is_searched(before, next, queued, @order.size)
     next += 1
   }
 
@@ -285,6 +326,8 @@ fn Solver.gather(edit self, start: Size, targets: [u32]) {
   claim every state in 0..@order.size {
     if @at(state) >= start { @escapes[state] == 0 }
   }
+
+  claim cost.steps() <= 3 * @game.size()
 
   for at in start..@order.size {
     invariant every done in start..at { @escapes[@order[done]] == 0 }
@@ -321,6 +364,9 @@ fn Solver.draw_in(
   claim @winners == (old self).winners.with_item_at((old self).order[next], player)
   claim @are_attracted(player, start, first, result),
     @are_counted(player, start, next + 1, result, [])
+  claim cost.steps() + @uncounted(result, @order.size)
+    <= (old self).uncounted(queued, @order.size)
+      + 2 * @predecessors.in_degree((old self).order[next])
 
   state = @order[next]
   @winners[state] = player
@@ -328,7 +374,10 @@ fn Solver.draw_in(
 
   var end = queued
   sources = @predecessors.of_state(state)
+  proof @count_is_paid_for(old self, queued, queued, state, @order.size)
   for done, from in sources {
+    invariant cost.steps() + @uncounted(end, @order.size)
+      <= (old self).uncounted(queued, @order.size) + 2 * done
     invariant queued <= end <= @order.size, @keeps_places(old self, queued)
     invariant are_inverse(@order, @positions), @order.size == (old self).order.size
     invariant @are_attracted(player, start, first, end)
@@ -348,6 +397,7 @@ fn Solver.draw_in(
       if @escapes[from] == 0 { @escapes[from] = @count_moves_within(from, start) }
       @escapes[from] -= 1
       if @escapes[from] > 0 {
+        proof @count_is_paid_for(before, end, end, from, @order.size)
         proof @move_is_counted(before, player, start, next + 1, end, end, from, sources[done + 1..])
         continue
       }
@@ -356,6 +406,7 @@ fn Solver.draw_in(
     move_to(edit @order, edit @positions, from, end)
     proof @move_is_counted(before, player, start, next + 1, end, end + 1, from, sources[done + 1..])
     proof @attractor_grows(before, player, start, first, end, from)
+    proof @count_is_paid_for(before, end, end + 1, from, @order.size)
     end += 1
   }
 
@@ -385,6 +436,7 @@ fn move_to(edit order: [u32], edit positions: [u32], state: u32, position: Size)
 fn Solver.count_moves_within(self, state: u32, start: Size) -> Size {
   proved require moves_from(@game, state).size > 0
   claim result == @moves_past(state, start)
+  claim cost.steps() <= @out_degree(state)
 
   proof unfold @moves_past(state, start)
   @game.arena.moves.successors(state).count(target => @positions[target] >= start)
@@ -394,6 +446,7 @@ fn Solver.count_moves_within(self, state: u32, start: Size) -> Size {
 fn Solver.choose_any_move(edit self, state: u32, start: Size) {
   proved require state < @order.size, any to in moves_from(@game, state) { @at(to) >= start }
   claim @chooses_within(state, start)
+  claim cost.steps() <= @out_degree(state) + 1
   claim identical(self, Solver {
     ..old self,
     choices: (old self).choices.with_item_at(state, @choices[state]),
@@ -407,6 +460,7 @@ fn Solver.choose_any_move(edit self, state: u32, start: Size) {
 fn Solver.into_solution(take self) -> Solution {
   proved require @is_settled(0, @order.size)
   claim plays.is_solved(@game, result)
+  claim cost.steps() <= 3 * @game.size()
 
   spec before = self
   for state, owner in @game.arena.owners {

@@ -10,6 +10,7 @@ part src/meaning, src/proofs/games
 import cost
 import graph { Graph }
 import ./src/checker
+import ./src/defeats
 import ./src/numbered
 import ./src/plays
 import ./src/solver
@@ -185,6 +186,16 @@ pub fn Game.check_strategy(self, player: Player, region: [S], strategy: fn(S) ->
     every start in region { @wins_from(player, strategy, start) }
   }
 
+  // One that wins is never rejected, and a defeat is a real play. This holds because every defeat
+  // is replayed.
+  claim if fails {
+    any start in region { not @wins_from(player, strategy, start) }
+  }
+
+  claim if fails :beaten(defeat) {
+    defeat.loser == player and @is_beaten_by(strategy, defeat) and region.has(defeat.play[0])
+  }
+
   claim if fails :unknown_state(state) { not @states.has(state) }
   claim never fails :no_winner(_)
 
@@ -198,19 +209,35 @@ pub fn Game.check_strategy(self, player: Player, region: [S], strategy: fn(S) ->
   proof plays.only_legal_choices_matter(@numbered, player, choices, @choices_of(strategy))
   if checker.find_defeat(@numbered, player, starts, choices) is some(defeat) {
     play = defeat.play.map(number => @states[number])
+    proof {
+      states_have_their_numbers(@states)
+      prove @numbers_of(play) == defeat.play
+      defeats.disproves_a_win(@numbered, player, choices, defeat)
+    }
+
     fail :beaten(Defeat { loser: player, play, ending: defeat.ending })
   }
 }
 
 // Checks that a solution gives every state a winner, whose strategy wins from there.
 pub fn Game.check(self, solution: Solution<S>) fails Rejection<S> {
-  claim if succeeds { @is_solved_by(solution) }
+  claim succeeds == (@is_solved_by(solution) and has_all(@states, solution.states))
 
   if @states.first_where(state => solution.winner(state) is none) is some(state) {
     fail :no_winner(state)
   }
 
-  for player in Player.all {
+  proof states_have_their_numbers(solution.states)
+  prove every state in solution.states { solution.winner_of(state) is not none }
+  prove @choices_of(state => solution.winning_move(state))
+    == @choices_of(from => solution.move_from(from))
+  for done, player in Player.all {
+    invariant every state in solution.states {
+      if solution.winner_of(state) is some(winner) and Int(winner) < done {
+        @wins_from(winner, from => solution.move_from(from), state)
+      }
+    }
+
     @check_strategy(player, solution.region(player), state => solution.winning_move(state))
   }
 }
@@ -247,7 +274,7 @@ Defeat<S: Shown> is Shown {
 
 // How the play is lost at its last state: `:lost` by the rules, `:no_legal_move` from the strategy,
 // or `:loops_from(at)`, where the opponent wins by repeating `play[at..]` forever.
-pub type Ending = checker.Ending
+pub type Ending = defeats.Ending
 
 pub type Solution<S: Ordered + Copy + Owned> {
   states: Frozen<List<S>>,

@@ -3,26 +3,34 @@
 
 import graph { Graph }
 import ./certificate
+import ./defeats { Defeat, Ending }
 import ./numbered { Game, Player }
 import ./plays
 import ./ranking
-
-// How a strategy loses at the last state of a play.
-pub type Ending =
-  // The rules end the play there, and the opponent wins.
-  | lost
-  // The player has to move, and the strategy gives no move, or one that isn't allowed.
-  | no_legal_move
-  // The last state is also at this position in the play, and the opponent wins by repeating that
-  // loop.
-  | loops_from(Size)
-
-pub data Defeat { play: List<Int>, ending: Ending }
 
 // Returns a play from one of the starts in which the player follows `choices` and loses, if there
 // is one.
 pub fn find_defeat(game: Game, player: Player, starts: [Int], choices: [u32?]) -> Defeat? {
   // A strategy that can be beaten is never accepted.
+  claim if result is none {
+    every start in starts { plays.wins_from(game, player, choices, start) }
+  }
+
+  // Nor is one that wins ever rejected. This holds because every defeat is replayed.
+  claim if result is some(defeat) {
+    defeats.is_real(game, player, choices, defeat.play, defeat.ending)
+      and starts.has(defeat.play[0])
+  }
+
+  defeat = try search(game, player, starts, choices)
+  if not defeats.confirms(game, player, choices, defeat) or not starts.has(defeat.play[0]) {
+    panic("a defeat is a real play from one of the starts")
+  }
+
+  defeat
+}
+
+fn search(game: Game, player: Player, starts: [Int], choices: [u32?]) -> Defeat? {
   claim if result is none {
     every start in starts { plays.wins_from(game, player, choices, start) }
   }

@@ -52,6 +52,19 @@ spec fn choice_of<S: Ordered>(states: [S], move: S?) -> u32? {
   if move is some(target) and states.find(target) is some(number) { u32.of(number) } else { none }
 }
 
+// The defeat's loser follows the strategy throughout its play, and loses in the way that it says.
+spec fn Game.is_beaten_by(self, strategy: fn(S) -> S?, defeat: Defeat<S>) -> Bool {
+  defeats.is_real(
+    @numbered,
+    defeat.loser,
+    @choices_of(strategy),
+    @numbers_of(defeat.play),
+    defeat.ending,
+  )
+}
+
+spec fn Game.numbers_of(self, play: [S]) -> [Int] { play.map(state => @states.find(state) else -1) }
+
 // Every state has a winner, who wins from there by making the solution's moves.
 spec fn Game.is_solved_by(self, solution: Solution<S>) -> Bool {
   every state in @states {

@@ -14,6 +14,14 @@ pub proof fn only_legal_choices_matter(game: Game, player: Player, a: [u32?], b:
     own_choice(game, player, a, state) == own_choice(game, player, b, state)
   }
 
+  claim every play: List<Int> {
+    is_play(game, player, a, play) == is_play(game, player, b, play)
+  }
+
+  claim every state: Int {
+    can_stand_at(game, player, a, state) == can_stand_at(game, player, b, state)
+  }
+
   claim every start: Int {
     wins_from(game, player, a, start) == wins_from(game, player, b, start)
   }

@@ -55,7 +55,7 @@ pub fn Arena.new(states: [S], owner: fn(S) -> Player, moves: fn(S) -> List<S>) -
   // Only a faulty description is refused.
   claim if fails :unordered_state(state) { state != state }
   claim if fails :unknown_target(from, to) {
-    states.has(from) and moves(from).has(to) and not states.has(to)
+    states.has(from) and moves(from).any(move => identical(move, to)) and not states.has(to)
   }
 
   claim if fails {

@@ -1,5 +1,6 @@
 // Laws about winning. This file is only here for its proofs, and users can't import it.
 
+import ./games { Arena, Player, Solution }
 import ./src/numbered { Game }
 import ./src/plays { has_move, is_over, is_play, is_state, wins_from }
 
@@ -27,5 +28,150 @@ proof fn play_out(game: Game, heros: [u32?], rivals: [u32?], play: [Int]) {
     last = play[play.size - 1]
     choices = if game.arena.owners[last] == :hero { heros } else { rivals }
     if choices.get(last) is some(some(next)) { play_out(game, heros, rivals, play + [Int(next)]) }
+  }
+}
+
+// The laws from here on make the calls that a user would, with any functions at all. They're worded
+// only in terms of those functions, so a slip in the numbering or in `wins_from` would break them.
+
+// The player begins on a state that they win, and makes the solution's moves. The opponent makes
+// any.
+spec fn follows(
+  solution: Solution<Int>,
+  player: Player,
+  owner: fn(Int) -> Player,
+  moves: fn(Int) -> List<Int>,
+  play: [Int],
+) -> Bool {
+  play.size > 0 and solution.winner(play[0]) == player and every step in 1..play.size {
+    (from, to) = (play[step - 1], play[step])
+    moves(from).has(to) and (owner(from) != player or solution.winning_move(from) == to)
+  }
+}
+
+// If it's the player's turn, the solution gives them a legal move.
+spec fn can_go_on(
+  solution: Solution<Int>,
+  player: Player,
+  owner: fn(Int) -> Player,
+  moves: fn(Int) -> List<Int>,
+  state: Int,
+) -> Bool {
+  owner(state) != player or (solution.winning_move(state) is some(next) and moves(state).has(next))
+}
+
+// A hero who follows the solution is never on an unsafe state, and is never stuck.
+pub fn safety_is_kept(
+  states: [Int],
+  owner: fn(Int) -> Player,
+  moves: fn(Int) -> List<Int>,
+  is_safe: fn(Int) -> Bool,
+  play: [Int],
+) -> Solution<Int> {
+  claim if succeeds and follows(result, :hero, owner, moves, play) {
+    play.all(is_safe) and can_go_on(result, :hero, owner, moves, play[play.size - 1])
+  }
+
+  arena = Arena(states, owner, moves)
+  game = arena.safety(is_safe)
+  solution = game.solve()
+  proof if follows(solution, :hero, owner, moves, play) {
+    last = play.find_where(state => not is_safe(state)) else play.size - 1
+    games.described_play_goes_well(arena, owner, moves, game, solution, :hero, play[..last + 1])
+  }
+
+  solution
+}
+
+// Until they reach a target, a hero who follows the solution is never stuck, and never comes back
+// to a state. So they can't be kept from it for more moves than there are states.
+pub fn a_target_is_reached(
+  states: [Int],
+  owner: fn(Int) -> Player,
+  moves: fn(Int) -> List<Int>,
+  is_target: fn(Int) -> Bool,
+  play: [Int],
+) -> Solution<Int> {
+  claim if succeeds and follows(result, :hero, owner, moves, play) and not play.any(is_target) {
+    last = play[play.size - 1]
+    states.has(last)
+      and not play[..play.size - 1].has(last)
+      and can_go_on(result, :hero, owner, moves, last)
+  }
+
+  arena = Arena(states, owner, moves)
+  game = arena.reachability(is_target)
+  solution = game.solve()
+  proof if follows(solution, :hero, owner, moves, play) and not play.any(is_target) {
+    games.described_play_goes_well(arena, owner, moves, game, solution, :hero, play)
+  }
+
+  solution
+}
+
+// A player who follows the solution is never stuck, and the highest priority on any loop is theirs.
+pub fn every_loop_is_won(
+  states: [Int],
+  owner: fn(Int) -> Player,
+  moves: fn(Int) -> List<Int>,
+  priority: fn(Int) -> Int,
+  player: Player,
+  play: [Int],
+) -> Solution<Int> {
+  claim if succeeds and follows(result, player, owner, moves, play) {
+    last = play[play.size - 1]
+    can_go_on(result, player, owner, moves, last) and every from in 0..play.size - 1 {
+      every top in from..play.size {
+        if play[from] == last and is_highest(priority, play[from..], play[top]) {
+          (priority(play[top]) % 2 == 0) == (player == :hero)
+        }
+      }
+    }
+  }
+
+  arena = Arena(states, owner, moves)
+  game = arena.parity(priority)
+  solution = game.solve()
+  proof if follows(solution, player, owner, moves, play) {
+    games.described_play_goes_well(arena, owner, moves, game, solution, player, play)
+    prove every from in 0..play.size - 1 {
+      every top in from..play.size {
+        if play[from] == play[play.size - 1] and is_highest(priority, play[from..], play[top]) {
+          (priority(play[top]) % 2 == 0) == (player == :hero)
+        }
+      }
+    } by {
+      games.highest_priority_decides(game, priority, play, from, top)
+    }
+  }
+
+  solution
+}
+
+spec fn is_highest(priority: fn(Int) -> Int, states: [Int], top: Int) -> Bool {
+  every state in states { priority(state) <= priority(top) }
+}
+
+// The checker never rejects the solver's answer.
+pub fn a_solution_is_accepted(game: games.Game<Int>) {
+  claim never fails
+
+  game.check(game.solve())
+}
+
+// Generic code is proved only for the types that it's used with, so this uses every call with texts
+// and floats. The examples do the same for records.
+pub fn use_other_types(
+  states: [(Text, F64)],
+  owner: fn((Text, F64)) -> Player,
+  moves: fn((Text, F64)) -> List<(Text, F64)>,
+  is_marked: fn((Text, F64)) -> Bool,
+  priority: fn((Text, F64)) -> Int,
+  strategy: fn((Text, F64)) -> (Text, F64)?,
+) {
+  arena = Arena(states, owner, moves)
+  for game in [arena.reachability(is_marked), arena.safety(is_marked), arena.parity(priority)] {
+    game.check(game.solve())
+    game.check_strategy(:hero, arena.states(), strategy)
   }
 }

@@ -51,6 +51,9 @@ pub fn Arena.new(states: [S], owner: fn(S) -> Player, moves: fn(S) -> List<S>) -
   }
 
   claim if succeeds { result.is_described_by(owner, moves) }
+  claim if succeeds {
+    result.numbered.moves.targets.size == result.states.sum(state => moves(state).size)
+  }
 
   // Only a faulty description is refused.
   claim if fails :unordered_state(state) { state != state }
@@ -68,6 +71,7 @@ pub fn Arena.new(states: [S], owner: fn(S) -> Player, moves: fn(S) -> List<S>) -
   var edges = Graph.new()
   for number, state in ordered {
     invariant edges.node_count == number, edges.first_edge(number) == edges.targets.size
+    invariant edges.targets.size == ordered[..number].sum(from => moves(from).size)
     invariant every from in 0..number {
       edges.first_edge(from) <= edges.first_edge(from + 1) <= edges.targets.size
     }
@@ -183,13 +187,13 @@ pub fn Game.check_strategy(self, player: Player, region: [S], strategy: fn(S) ->
     fails Rejection<S> {
   // A strategy that can be beaten from any state of the region is never accepted.
   claim if succeeds {
-    every start in region { @wins_from(player, strategy, start) }
+    every start in region { @wins_from(player, @choices_of(strategy), start) }
   }
 
   // One that wins is never rejected, and a defeat is a real play. This holds because every defeat
   // is replayed.
   claim if fails {
-    any start in region { not @wins_from(player, strategy, start) }
+    any start in region { not @wins_from(player, @choices_of(strategy), start) }
   }
 
   claim if fails :beaten(defeat) {
@@ -229,16 +233,27 @@ pub fn Game.check(self, solution: Solution<S>) fails Rejection<S> {
 
   proof states_have_their_numbers(solution.states)
   prove every state in solution.states { solution.winner_of(state) is not none }
-  prove @choices_of(state => solution.winning_move(state))
-    == @choices_of(from => solution.move_from(from))
-  for done, player in Player.all {
-    invariant every state in solution.states {
-      if solution.winner_of(state) is some(winner) and Int(winner) < done {
-        @wins_from(winner, from => solution.move_from(from), state)
-      }
-    }
+  @check_region(:hero, solution)
+  @check_region(:rival, solution)
+}
 
-    @check_strategy(player, solution.region(player), state => solution.winning_move(state))
+fn Game.check_region(self, player: Player, solution: Solution<S>) fails Rejection<S> {
+  claim succeeds == every state in solution.states {
+    if solution.winner_of(state) == player { @wins_from(player, @choices_in(solution), state) }
+  }
+
+  region = solution.region(player)
+  prove @choices_of(state => solution.winning_move(state)) == @choices_in(solution)
+  proof equal_states_share_a_number(@states, region, solution.states)
+  @check_strategy(player, region, state => solution.winning_move(state))
+  prove every state in region { @states.has(state) }
+  prove every state in region {
+    @wins_from(player, @choices_of(from => solution.winning_move(from)), state)
+  }
+
+  prove every state in region { @wins_from(player, @choices_in(solution), state) }
+  prove every state in solution.states {
+    if solution.winner_of(state) == player { region.has(state) }
   }
 }
 
@@ -281,16 +296,19 @@ pub type Solution<S: Ordered + Copy + Owned> {
   numbered: numbered.Solution,
 }
   claim is_increasing(@states), @states.size == @numbered.winners.size
+  claim plays.are_below(@numbered.choices, @states.size)
 
 // Who can force a win from a state. It's none only if the state isn't in the arena.
 pub fn Solution.winner(self, state: S) -> Player? {
   claim result == @winner_of(state)
+  claim never panics
 
   @numbered.winners[try number_of(@states, state)]
 }
 
 // The states from which a player can force a win, in increasing order.
 pub fn Solution.region(self, player: Player) -> List<S> {
+  claim never panics
   claim is_increasing(result)
   claim every state in result { @winner_of(state) == player }
   claim every state in @states {
@@ -318,6 +336,7 @@ pub fn Solution.region(self, player: Player) -> List<S> {
 // play ends at this state, or if the state isn't in the arena.
 pub fn Solution.winning_move(self, state: S) -> S? {
   claim result == @move_from(state)
+  claim never panics
 
   @states[try @numbered.choices[try number_of(@states, state)]]
 }

@@ -37,15 +37,18 @@ spec fn Game.is_played_on(self, arena: Arena<S>) -> Bool {
   identical(@states, arena.states) and identical(@numbered.arena, arena.numbered)
 }
 
-// Nobody can beat a player who follows this strategy from `start`.
-spec fn Game.wins_from(self, player: Player, strategy: fn(S) -> S?, start: S) -> Bool {
-  @states.find(start) is some(number)
-    and plays.wins_from(@numbered, player, @choices_of(strategy), number)
+// Nobody can beat a player who makes these choices from `start`.
+spec fn Game.wins_from(self, player: Player, choices: [u32?], start: S) -> Bool {
+  @states.find(start) is some(number) and plays.wins_from(@numbered, player, choices, number)
 }
 
 // A strategy, in numbers. A move to a state that isn't in the game counts as no move.
 spec fn Game.choices_of(self, strategy: fn(S) -> S?) -> [u32?] {
   @states.map(state => choice_of(@states, strategy(state)))
+}
+
+spec fn Game.choices_in(self, solution: Solution<S>) -> [u32?] {
+  @choices_of(state => solution.move_from(state))
 }
 
 spec fn choice_of<S: Ordered>(states: [S], move: S?) -> u32? {
@@ -68,8 +71,7 @@ spec fn Game.numbers_of(self, play: [S]) -> [Int] { play.map(state => @states.fi
 // Every state has a winner, who wins from there by making the solution's moves.
 spec fn Game.is_solved_by(self, solution: Solution<S>) -> Bool {
   every state in @states {
-    solution.winner_of(state) is some(winner)
-      and @wins_from(winner, from => solution.move_from(from), state)
+    solution.winner_of(state) is some(winner) and @wins_from(winner, @choices_in(solution), state)
   }
 }
 

@@ -57,6 +57,13 @@ pub spec fn allows(game: Game, player: Player, choices: [u32?], from: Int, to: I
 
 pub spec fn is_state(game: Game, state: Int) -> Bool { 0 <= state < game.arena.owners.size }
 
+// Each choice, legal or not, is one of the first `count` states.
+pub spec fn are_below(choices: [u32?], count: Int) -> Bool {
+  every choice in choices {
+    if choice is some(state) { state < count }
+  }
+}
+
 pub spec fn has_move(game: Game, from: Int, to: Int) -> Bool {
   is_state(game, from) and any target in game.arena.moves.successors(from) { target == to }
 }

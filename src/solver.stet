@@ -10,7 +10,7 @@ import ./proofs/loops { favors, priority_of }
 
 pub fn solve(game: Game) -> Solution {
   // Each state's winner can't be beaten from there.
-  claim plays.is_solved(game, result)
+  claim plays.is_solved(game, result), plays.are_below(result.choices, game.state_count())
 
   // It always gets to an answer.
   claim never panics
@@ -45,7 +45,7 @@ type Solver {
 }
   claim @order.size == @game.state_count(), are_inverse(@order, @positions)
   claim @escapes.size == @order.size, @winners.size == @order.size, @choices.size == @order.size
-  claim @predecessors.are_of(@game)
+  claim @predecessors.are_of(@game), plays.are_below(@choices, @order.size)
 
 fn Solver.new(game: Game) -> Solver {
   claim identical(result.game, game), result.is_settled(0, 0), result.can_stay(0)
@@ -459,7 +459,7 @@ fn Solver.choose_any_move(edit self, state: u32, start: Size) {
 // Drops the choices that were made for a state's loser.
 fn Solver.into_solution(take self) -> Solution {
   proved require @is_settled(0, @order.size)
-  claim plays.is_solved(@game, result)
+  claim plays.is_solved(@game, result), plays.are_below(result.choices, @order.size)
   claim cost.steps() <= 3 * @game.size()
 
   spec before = self

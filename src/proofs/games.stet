@@ -7,12 +7,21 @@ proof fn states_have_their_numbers<S: Ordered>(states: [S]) {
   claim every number, state in states { states.find(state) == number }
 }
 
+// Equal states needn't be identical, as 0.0 and -0.0 aren't.
+proof fn equal_states_share_a_number<S: Ordered>(states: [S], these: [S], those: [S]) {
+  claim every a in these {
+    every b in those {
+      if a == b { states.find(a) == states.find(b) }
+    }
+  }
+}
+
 proof fn answers_carry_over<S: Ordered + Copy + Owned>(game: Game<S>, solution: Solution<S>) {
   require plays.is_solved(game.numbered, solution.numbered), identical(solution.states, game.states)
   claim game.is_solved_by(solution)
 
   states_have_their_numbers(game.states)
-  choices = game.choices_of(from => solution.move_from(from))
+  choices = game.choices_in(solution)
   prove every number, winner in solution.numbered.winners {
     plays.wins_from(game.numbered, winner, choices, number)
   } by {

@@ -83,9 +83,6 @@ pub fn Arena.new(states: [S], owner: fn(S) -> Player, moves: fn(S) -> List<S>) -
     spec before = edges
     targets = moves(state)
     for done, target in targets {
-      invariant edges.node_count == number, edges.targets.size == before.targets.size + done
-      invariant every from in 0..number + 1 { edges.first_edge(from) == before.first_edge(from) }
-      invariant edges.targets[..before.targets.size] == before.targets
       invariant are_numbers_of(ordered, edges.targets[before.targets.size..], targets[..done])
 
       edges.add(number_of(ordered, target) else fail :unknown_target(state, target))
@@ -246,11 +243,6 @@ fn Game.check_region(self, player: Player, solution: Solution<S>) fails Rejectio
   prove @choices_of(state => solution.winning_move(state)) == @choices_in(solution)
   proof equal_states_share_a_number(@states, region, solution.states)
   @check_strategy(player, region, state => solution.winning_move(state))
-  prove every state in region { @states.has(state) }
-  prove every state in region {
-    @wins_from(player, @choices_of(from => solution.winning_move(from)), state)
-  }
-
   prove every state in region { @wins_from(player, @choices_in(solution), state) }
   prove every state in solution.states {
     if solution.winner_of(state) == player { region.has(state) }
@@ -347,11 +339,8 @@ fn distinct_in_order<S: Ordered + Copy + Owned>(states: [S]) -> List<S> {
 
   prove is_strict_weak_order(states, (a, b) => a < b)
   var ordered = states.sorted()
-  prove ordered.sorted((a, b) => a < b)
-  prove every state in ordered { state == state }
   ordered.dedup()
   prove ordered.sorted((a, b) => a < b)
-  prove every at in 1..ordered.size { ordered[at - 1] < ordered[at] }
   ordered
 }
 
@@ -359,7 +348,6 @@ fn number_of<S: Ordered>(ordered: [S], state: S) -> Size? {
   claim if result is some(number) { number < ordered.size and ordered[number] == state }
   claim if is_increasing(ordered) { result == ordered.find(state) }
 
-  prove if is_increasing(ordered) { ordered.is_partitioned(other => other < state) }
   at = ordered.partition_point(other => other < state)
   if at < ordered.size and ordered[at] == state { at } else { none }
 }

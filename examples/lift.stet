@@ -70,6 +70,8 @@ fn main() {
   }
 
   controller = game.solve()
+  game.check(controller)
+
   var lift = start, stops = List<Int>()
   for _ in 0..12 {
     lift = controller.winning_move(lift.pressed(0b1111)) else panic("a lift can answer every call")

@@ -23,6 +23,8 @@ fn main() {
   game = arena.reachability(position => position.stones == 0 and not position.is_heros_turn)
 
   solution = game.solve()
+  game.check(solution)
+
   for start in starts {
     match solution.winning_move(start) {
       some(next) => Console.print("{start.stones}: take {start.stones - next.stones}")

@@ -77,7 +77,6 @@ fn loop_winner(game: Game, states: [Int]) -> Player {
   claim (result == :hero) == plays.hero_wins_loop(game, states)
 
   top = states.max_by(state => game.priority(state)) else panic("a loop has a state")
-  prove every state in states { priority_of(game, state) <= priority_of(game, top) }
   favored_by(game.priority(top))
 }
 
@@ -85,6 +84,4 @@ fn loop_winner(game: Game, states: [Int]) -> Player {
 pub proof fn disproves_a_win(game: Game, player: Player, choices: [u32?], defeat: Defeat) {
   require is_real(game, player, choices, defeat.play, defeat.ending)
   claim not plays.wins_from(game, player, choices, defeat.play[0])
-
-  prove not plays.goes_well(game, player, choices, defeat.play)
 }

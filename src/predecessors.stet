@@ -36,7 +36,6 @@ pub fn Predecessors.new(game: Game) -> Predecessors {
   spec setup = cost.steps()
   for from in 0..count {
     invariant cost.steps() <= setup + from + game.arena.moves.first_edge(from)
-    invariant sources.size == offsets[count], ends.size == count
     invariant every to in 0..count {
       offsets[to] <= ends[to] <= offsets[to + 1]
         and sources[offsets[to]..ends[to]] == sources_of(game, to, from)
@@ -44,8 +43,6 @@ pub fn Predecessors.new(game: Game) -> Predecessors {
 
     moves = playable_moves(game, from)
     for done, target in moves {
-      invariant cost.steps() <= setup + from + 1 + game.arena.moves.first_edge(from) + done
-      invariant sources.size == offsets[count], ends.size == count
       invariant every to in 0..count {
         offsets[to] <= ends[to] <= offsets[to + 1]
           and sources[offsets[to]..ends[to]]
@@ -102,8 +99,6 @@ fn in_degrees(game: Game) -> List<Size> {
   spec setup = cost.steps()
   for from in 0..game.state_count() {
     invariant cost.steps() <= setup + from + game.arena.moves.first_edge(from)
-    invariant every to, degree in degrees { degree == sources_of(game, to, from).size }
-    invariant degrees.sum() <= game.arena.moves.first_edge(from)
 
     moves = playable_moves(game, from)
     for done, target in moves {
@@ -112,7 +107,6 @@ fn in_degrees(game: Game) -> List<Size> {
       }
 
       invariant degrees.sum() <= game.arena.moves.first_edge(from) + done
-      invariant cost.steps() <= setup + from + 1 + game.arena.moves.first_edge(from) + done
 
       degrees[target] += 1
     }
@@ -134,10 +128,6 @@ fn running_totals(sizes: [Size]) -> List<Size> {
   var totals = List<Size>.filled(sizes.size + 1, 0)
   for at, size in sizes {
     invariant totals[at] == sizes[..at].sum()
-    invariant totals[0] == 0, every done in 0..at { totals[done + 1] == totals[done] + sizes[done] }
-    invariant every later in 0..at + 1 {
-      every earlier in 0..later { totals[earlier] <= totals[later] }
-    }
 
     totals[at + 1] = totals[at] + size
   }

@@ -93,7 +93,7 @@ fn Solver.attract_endings(edit self, player: Player, start: Size) -> Size {
 }
 
 // A subgame whose top priorities favor `player`. It's waiting for the solution of what's left
-// without their attractor. It was itself left by settling `order[base..start]`.
+// without their attractor. `base` is where it began, before `order[base..start]` was settled.
 data Round { base: ProofOnly<Int>, start: Size, player: Player }
 
 // Zielonka's algorithm. It can go as deep as there are priorities, so it keeps its own stack.
@@ -168,7 +168,6 @@ fn Solver.open_round(edit self, start: Size) -> (Player, Size) {
   for done, state in top {
     invariant cost.steps()
       <= setup + 2 * done + entry.moves_before(entry.place_of(top, done), @order.size)
-    invariant identical(self, Solver { ..old self, choices: @choices }), @keeps(old self, start)
     invariant every at in 0..done { @chooses_within(top[at], start) }
 
     @choose_any_move(state, start)
@@ -208,12 +207,6 @@ fn Solver.close_round(edit self, round: Round, inner: ProofOnly<Int>) -> Size {
 
   opponent = round.player.opponent()
   lost = @subgame(round.start).filter(state => @winners[state] == opponent)
-  prove every state in 0..@order.size {
-    if @at(state) >= round.start and @winners[state] == opponent { lost.has(u32(state)) }
-  } by {
-    prove @order[round.start..][@at(state) - round.start] == state
-  }
-
   if lost.is_empty() {
     proof @round_is_won(round.player, round.start, inner)
     return @order.size
@@ -228,6 +221,8 @@ fn Solver.close_round(edit self, round: Round, inner: ProofOnly<Int>) -> Size {
     }
 
     @attractor_is_settled(opponent, round.start, round.start + lost.size, end)
+
+    // What's left can be solved as a game of its own, since it has no dead ends.
     unfold (old self).is_open(round.player, round.start, inner)
     @play_can_stay_out(old self, opponent, round.start, round.start + lost.size, end)
   }
@@ -294,17 +289,15 @@ fn Solver.attract(edit self, player: Player, start: Size, targets: [u32]) -> Siz
   // The attractor is `order[start..end]`, and the part from `next` on is the search's queue.
   spec first = start + targets.size
   var next = start, end = start + targets.size
-  proof @nothing_is_counted(player, start, end)
   proof @work_is_linear(next, end)
   while next < end {
     invariant cost.steps() + 2 * @unsearched(next, @order.size) + @uncounted(end, @order.size)
       <= 6 * @game.size() + 2 * next
-    invariant start <= next <= end, first <= end <= @order.size
-    invariant @keeps(old self, start), @begins_with(old self, start, targets)
     invariant every state in 0..@order.size {
       if start <= @at(state) < next { @winners[state] == player }
     }
 
+    // Each queued state is attracted, and each move to a searched one has been counted.
     invariant @are_attracted(player, start, first, end), @are_counted(player, start, next, end, [])
     decreases @order.size - next
 
@@ -336,11 +329,6 @@ fn Solver.gather(edit self, start: Size, targets: [u32]) {
   }
 
   for done, target in targets {
-    invariant are_inverse(@order, @positions),
-      @order.size == (old self).order.size,
-      @keeps(old self, start)
-    invariant start + done <= @order.size
-    invariant every at in 0..done { @at(targets[at]) == start + at }
     invariant every at in done..targets.size { @at(targets[at]) >= start + done }
 
     move_to(edit @order, edit @positions, target, start + done)
@@ -379,7 +367,6 @@ fn Solver.draw_in(
     invariant cost.steps() + @uncounted(end, @order.size)
       <= (old self).uncounted(queued, @order.size) + 2 * done
     invariant queued <= end <= @order.size, @keeps_places(old self, queued)
-    invariant are_inverse(@order, @positions), @order.size == (old self).order.size
     invariant @are_attracted(player, start, first, end)
     invariant @are_counted(player, start, next + 1, end, sources[done..])
 
@@ -438,7 +425,6 @@ fn Solver.count_moves_within(self, state: u32, start: Size) -> Size {
   claim result == @moves_past(state, start)
   claim cost.steps() <= @out_degree(state)
 
-  proof unfold @moves_past(state, start)
   @game.arena.moves.successors(state).count(target => @positions[target] >= start)
 }
 
@@ -464,10 +450,6 @@ fn Solver.into_solution(take self) -> Solution {
 
   spec before = self
   for state, owner in @game.arena.owners {
-    invariant every other in 0..@order.size {
-      if @is_owned_by(other, @winners[other]) { @choices[other] == before.choices[other] }
-    }
-
     if @winners[state] != owner { @choices[state] = none }
   }
 

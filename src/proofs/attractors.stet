@@ -127,30 +127,11 @@ spec fn Solver.is_counted(
     and escapes == unseen
 }
 
-proof fn Solver.nothing_is_counted(self, player: Player, start: Int, end: Int) {
-  require start <= end,
-    every state in 0..@order.size {
-      if @at(state) >= start { @escapes[state] == 0 }
-    }
-
-  claim @are_counted(player, start, start, end, [])
-
-  unfold @are_counted(player, start, start, end, [])
-}
-
 // Swapping later states about changes no count.
 proof fn Solver.counts_are_kept(self, before: Solver, end: Int, start: Int) {
   require @keeps_places(before, end), start <= end
   claim every state in 0..@order.size {
     @moves_past(state, start) == before.moves_past(state, start)
-  }
-
-  prove every state in 0..@order.size {
-    @moves_past(state, start) == before.moves_past(state, start)
-  } by {
-    unfold @moves_past(state, start)
-    unfold before.moves_past(state, start)
-    count_same(moves_from(@game, state), to => @at(to) >= start, to => before.at(to) >= start)
   }
 }
 
@@ -182,22 +163,14 @@ proof fn Solver.moves_become_pending(
 
   sources = @predecessors.of_state(@order[next])
   @predecessors.match_moves(@game, @order[next])
-  prove every from in sources { moves_from(@game, from).has(@order[next]) } by {
-    prove sources.count_of(from) > 0
-  }
 
   @counts_are_kept(before, end, start)
   @counts_are_kept(before, end, next)
   prove every state in 0..@order.size {
     @moves_past(state, next) == @moves_past(state, next + 1) + sources.count_of(u32(state))
   } by {
-    unfold @moves_past(state, next)
-    unfold @moves_past(state, next + 1)
     @count_splits(moves_from(@game, state), next)
   }
-
-  unfold before.are_counted(player, start, next, end, [])
-  unfold @are_counted(player, start, next + 1, end, sources)
 }
 
 // What `escapes` says of the source of the next pending move.
@@ -219,10 +192,6 @@ proof fn Solver.pending_move_counts(
   claim if @moves_past(from, next) == 0 {
     every to in moves_from(@game, from) { @at(to) < next }
   }
-
-  unfold @are_counted(player, start, next, end, [from] + rest)
-  prove @is_counted(player, start, next, [from] + rest, from)
-  unfold @moves_past(from, next)
 }
 
 // A pending move is done with once its source is in the attractor, or has counted it off.
@@ -251,14 +220,6 @@ proof fn Solver.move_is_counted(
 
   @counts_are_kept(before, was, start)
   @counts_are_kept(before, was, next)
-  unfold before.are_counted(player, start, next, was, [from] + rest)
-  prove every state in 0..@order.size {
-    if @at(state) >= end { @is_counted(player, start, next, rest, u32(state)) }
-  } by {
-    prove before.is_counted(player, start, next, [from] + rest, u32(state))
-  }
-
-  unfold @are_counted(player, start, next, end, rest)
 }
 
 proof fn Solver.attractor_grows(
@@ -279,20 +240,4 @@ proof fn Solver.attractor_grows(
 proof fn Solver.nothing_more_is_attracted(self, player: Player, start: Int, end: Int) {
   require @are_counted(player, start, end, end, []), start <= end
   claim every state in 0..@order.size { @at(state) < end or @can_avoid(player, start, end, state) }
-
-  unfold @are_counted(player, start, end, end, [])
-  prove every state in 0..@order.size {
-    if @at(state) >= end { @can_avoid(player, start, end, state) }
-  } by {
-    prove @is_counted(player, start, end, [], u32(state))
-    unfold @moves_past(state, start)
-    unfold @moves_past(state, end)
-    @counts_differ(moves_from(@game, state), start, end)
-  }
-}
-
-proof fn Solver.counts_differ(self, moves: [u32], start: Int, end: Int) {
-  require start <= end
-  claim moves.count(to => @at(to) >= start)
-    == moves.count(to => @at(to) >= end) + moves.count(to => start <= @at(to) < end)
 }

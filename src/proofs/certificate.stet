@@ -55,13 +55,13 @@ proof fn play_goes_well(
   claim plays.goes_well(game, player, choices, play)
 
   prove every step in 0..play.size { is_ranked(game, ranking, play[step]) }
-  prove every at in 0..play.size - 1 {
-    if play[at] == play[play.size - 1] {
-      plays.hero_wins_loop(game, play[at..]) == (player == :hero)
-    }
-  } by {
-    loops.are_won(game, player, ranking.positions, play[at..])
+  prove every step in 1..play.size {
+    is_sound_move(game, player, ranking, play[step - 1], play[step])
   }
+
+  prove loops.is_sound_path(game, player, ranking.positions, play)
+
+  loops.are_won(game, player, ranking.positions, play)
 }
 
 proof fn sound_rankings_win(game: Game, player: Player, choices: [u32?], ranking: Ranking) {

@@ -21,11 +21,17 @@ proof fn answers_carry_over<S: Ordered + Copy + Owned>(game: Game<S>, solution: 
   claim game.is_solved_by(solution)
 
   states_have_their_numbers(game.states)
-  choices = game.choices_in(solution)
+
+  // Turning a choice into a state, and that back into a number, gives the same choice.
   prove every number, winner in solution.numbered.winners {
-    plays.wins_from(game.numbered, winner, choices, number)
+    plays.wins_from(game.numbered, winner, game.choices_in(solution), number)
   } by {
-    plays.only_legal_choices_matter(game.numbered, winner, solution.numbered.choices, choices)
+    plays.only_legal_choices_matter(
+      game.numbered,
+      winner,
+      solution.numbered.choices,
+      game.choices_in(solution),
+    )
   }
 }
 
@@ -58,17 +64,61 @@ internal proof fn described_play_goes_well<S: Ordered + Copy + Owned>(
   claim plays.goes_well(game.numbered, player, solution.numbered.choices, numbers)
 
   states_have_their_numbers(game.states)
+  prove every step in 1..play.size {
+    if game.states.has(play[step - 1]) {
+      plays.allows(
+        game.numbered,
+        player,
+        solution.numbered.choices,
+        numbers[step - 1],
+        numbers[step],
+      ) and game.states.has(play[step])
+    }
+  } by {
+    described_move_is_allowed(
+      arena,
+      owner,
+      moves,
+      game,
+      solution,
+      player,
+      play[step - 1],
+      play[step],
+    )
+  }
+
   prove every at in 0..play.size { game.states.has(play[at]) }
   prove every at, number in numbers {
     0 <= number < game.states.size and game.states[number] == play[at]
   }
 
-  prove every step in 1..play.size {
-    plays.allows(game.numbered, player, solution.numbered.choices, numbers[step - 1], numbers[step])
-  }
-
   prove plays.wins_from(game.numbered, player, solution.numbered.choices, numbers[0])
   prove plays.is_play(game.numbered, player, solution.numbered.choices, numbers)
+}
+
+proof fn described_move_is_allowed<S: Ordered + Copy + Owned>(
+  arena: Arena<S>,
+  owner: fn(S) -> Player,
+  moves: fn(S) -> List<S>,
+  game: Game<S>,
+  solution: Solution<S>,
+  player: Player,
+  from: S,
+  to: S,
+) {
+  require arena.is_described_by(owner, moves), game.is_played_on(arena)
+  require identical(solution.states, game.states),
+    game.states.has(from),
+    not game.goal_stops_at(from)
+  require moves(from).has(to), owner(from) != player or solution.move_from(from) == to
+  claim game.states.find(from) is some(source)
+    and game.states.find(to) is some(target)
+    and plays.allows(game.numbered, player, solution.numbered.choices, source, target)
+
+  states_have_their_numbers(game.states)
+  if game.states.find(from) is some(source) and moves(from).find(to) is some(at) {
+    prove game.states[game.numbered.arena.moves.successors(source)[at]] == to
+  }
 }
 
 spec fn Game.goal_stops_at(self, state: S) -> Bool {
@@ -93,11 +143,4 @@ internal proof fn highest_priority_decides<S: Ordered + Copy + Owned>(
   require every at in from..play.size { priority(play[at]) <= priority(play[top]) }
   claim plays.hero_wins_loop(game.numbered, game.numbers_of(play)[from..])
     == (priority(play[top]) % 2 == 0)
-
-  numbers = game.numbers_of(play)
-  prove every at, number in numbers {
-    plays.is_state(game.numbered, number) and game.numbered.priority(number) == priority(play[at])
-  }
-
-  prove numbers[from..][top - from] == numbers[top]
 }

@@ -29,7 +29,7 @@ pub spec fn cannot_climb(
 
 spec fn position(positions: [u32], state: Int) -> Int { positions.get(state) else 0 }
 
-spec fn is_sound_path(game: Game, player: Player, positions: [u32], path: [Int]) -> Bool {
+pub spec fn is_sound_path(game: Game, player: Player, positions: [u32], path: [Int]) -> Bool {
   every step in 1..path.size {
     every top in path {
       cannot_climb(game, player, positions, path[step - 1], path[step], top)
@@ -72,7 +72,7 @@ proof fn stays_below(
 }
 
 // A loop does come back to every state on it, so its highest priority favors the player.
-pub proof fn are_won(game: Game, player: Player, positions: [u32], path: [Int]) {
+proof fn loop_is_won(game: Game, player: Player, positions: [u32], path: [Int]) {
   require is_sound_path(game, player, positions, path), path.size > 1
   require path[0] == path[path.size - 1], every state in path { plays.is_state(game, state) }
   claim plays.hero_wins_loop(game, path) == (player == :hero)
@@ -88,5 +88,18 @@ pub proof fn are_won(game: Game, player: Player, positions: [u32], path: [Int]) 
       // From there it could never reach the peak.
       if at > 0 { stays_below(game, player, positions, path, path[at], 0, at) }
     }
+  }
+}
+
+// So the player wins each loop that a sound play has just closed.
+pub proof fn are_won(game: Game, player: Player, positions: [u32], play: [Int]) {
+  require is_sound_path(game, player, positions, play)
+  require every state in play { plays.is_state(game, state) }
+  claim every at in 0..play.size - 1 {
+    if play[at] == play[play.size - 1] {
+      plays.hero_wins_loop(game, play[at..]) == (player == :hero)
+    }
+  } by {
+    loop_is_won(game, player, positions, play[at..])
   }
 }

@@ -25,12 +25,4 @@ pub proof fn only_legal_choices_matter(game: Game, player: Player, a: [u32?], b:
   claim every start: Int {
     wins_from(game, player, a, start) == wins_from(game, player, b, start)
   }
-
-  prove every play: List<Int> {
-    is_play(game, player, a, play) == is_play(game, player, b, play)
-  }
-
-  prove every play: List<Int> {
-    goes_well(game, player, a, play) == goes_well(game, player, b, play)
-  }
 }

@@ -43,7 +43,6 @@ pub proof fn Predecessors.match_moves(self, game: Game, to: u32) {
     @of_state(to).count_of(from) == moves_from(game, from).count_of(to)
   }
 
-  unfold @are_of(game)
   prove every from: u32 {
     @of_state(to).count_of(from) == moves_from(game, from).count_of(to)
   } by {
@@ -68,6 +67,5 @@ pub proof fn Predecessors.have_no_more_moves(self, game: Game) {
   require @are_of(game)
   claim @moves_to_first(game.state_count()) <= game.move_count()
 
-  unfold @are_of(game)
   prove every count in 0..game.state_count() + 1 { @moves_to_first(count) <= @offsets[count] }
 }

@@ -170,17 +170,13 @@ proof fn Solver.settled_parts_join(self, base: Int, middle: Int, end: Int) {
   require @is_settled(base, middle), @is_settled(middle, end)
   claim @is_settled(base, end)
 
-  unfold @is_settled(base, middle)
   unfold @is_settled(middle, end)
-  prove @is_shut(base, end)
+
+  // Only a state's loser can move from the later part to the earlier, and that doesn't save them.
   prove every state in 0..@order.size {
-    if base <= @at(state) < end { @is_won(base, end, state) }
+    if middle <= @at(state) < end { @is_won(base, end, state) }
   } by {
-    if @at(state) < middle {
-      prove @is_won(base, middle, state)
-    } else {
-      prove @is_won(middle, end, state)
-    }
+    prove @is_won(middle, end, state)
   }
 
   unfold @is_settled(base, end)
@@ -195,10 +191,6 @@ proof fn Solver.round_is_open(self, player: Player, start: Int, first: Int, end:
   }
 
   claim @is_open(player, start, end)
-
-  prove @is_shut(start, end)
-
-  unfold @is_open(player, start, end)
 }
 
 // A play that keeps coming back to the top states is the player's, and so is one that stays further
@@ -257,13 +249,11 @@ proof fn Solver.loss_moves_forward(self, before: Solver, start: Int, lost: [u32]
 
   claim @is_won(start, start + lost.size, state)
 
-  prove @winner(state) == before.winner(state), @choice(state) == before.choice(state)
   prove every to in moves_from(@game, state) {
     if @follows(state, to) and @at(to) >= start {
       lost.has(to) and @is_sound_move(@winner(state), state, to)
     }
   } by {
-    prove before.at(to) >= start, before.follows(state, to)
     @targets_keep_sound_moves(before, start, lost, @winner(state), state, to)
   }
 }
@@ -285,13 +275,6 @@ proof fn Solver.targets_keep_sound_moves(
   claim @is_sound_move(player, from, to)
 
   @only_targets_are_first(before, start, targets)
-  prove every top in 0..@order.size {
-    if @at(from) <= @at(top) <= @at(to) { before.at(from) <= before.at(top) <= before.at(to) }
-  } by {
-    prove targets[@at(from) - start] == from,
-      targets[@at(top) - start] == top,
-      targets[@at(to) - start] == to
-  }
 }
 
 // Solving a later subgame disturbs nothing that's known of the earlier parts.
@@ -313,20 +296,6 @@ proof fn Solver.settled_is_kept(self, before: Solver, base: Int, end: Int) {
 proof fn Solver.open_is_kept(self, before: Solver, player: Player, start: Int, end: Int) {
   require before.is_open(player, start, end), @keeps(before, end), start <= end
   claim @is_open(player, start, end)
-
-  unfold before.is_open(player, start, end)
-  prove @can_stay(start), @is_endless(start), @is_shut(start, end)
-  prove every state in 0..@order.size {
-    if start <= @at(state) < end and before.is_attracted(player, start, state) {
-      @is_attracted(player, start, state)
-    }
-  }
-
-  prove every state in 0..@order.size {
-    if before.is_top(player, start, state) { @is_top(player, start, state) }
-  }
-
-  unfold @is_open(player, start, end)
 }
 
 proof fn Solver.waiting_is_kept(self, before: Solver, rounds: [Round], inner: Int) {
@@ -343,11 +312,7 @@ proof fn Solver.waiting_is_kept(self, before: Solver, rounds: [Round], inner: In
 
 // Once the whole game is settled, every play stays with its first state's winner, who wins it.
 proof fn Solver.winners_win(self, choices: [u32?]) {
-  require @is_settled(0, @order.size), choices.size == @order.size
-  require every state, winner in @winners {
-    if @is_owned_by(state, winner) { choices[state] == @choices[state] }
-  }
-
+  require @is_settled(0, @order.size), @has_winners_choices(choices)
   claim every state, winner in @winners { plays.wins_from(@game, winner, choices, state) }
 
   prove every state, winner in @winners { plays.wins_from(@game, winner, choices, state) } by {
@@ -362,31 +327,43 @@ proof fn Solver.winners_win(self, choices: [u32?]) {
 }
 
 proof fn Solver.play_goes_well(self, player: Player, choices: [u32?], play: [Int]) {
-  require @is_settled(0, @order.size), choices.size == @order.size
-  require every state, winner in @winners {
-    if @is_owned_by(state, winner) { choices[state] == @choices[state] }
-  }
-
+  require @is_settled(0, @order.size), @has_winners_choices(choices)
   require plays.is_play(@game, player, choices, play), @winner(play[0]) == player
   claim plays.goes_well(@game, player, choices, play)
 
-  unfold @is_settled(0, @order.size)
   prove every step in 1..play.size {
     if @winner(play[step - 1]) == player {
       @winner(play[step]) == player and @is_sound_move(player, play[step - 1], play[step])
     }
   } by {
-    prove @is_won(0, @order.size, play[step - 1])
+    @winner_holds_on(player, choices, play[step - 1], play[step])
   }
 
   prove every step in 0..play.size { @winner(play[step]) == player }
-  prove @is_won(0, @order.size, play[play.size - 1])
-  prove every at in 0..play.size - 1 {
-    if play[at] == play[play.size - 1] {
-      plays.hero_wins_loop(@game, play[at..]) == (player == :hero)
-    }
-  } by {
-    loops.are_won(@game, player, @positions, play[at..])
+
+  @winner_holds_on(player, choices, play[play.size - 1], 0)
+  loops.are_won(@game, player, @positions, play)
+}
+
+// What `is_won` says of one state and one move, in the terms of plays.
+proof fn Solver.winner_holds_on(self, player: Player, choices: [u32?], from: Int, to: Int) {
+  require @is_settled(0, @order.size), @has_winners_choices(choices)
+  require plays.is_state(@game, from), @winner(from) == player
+  claim plays.can_stand_at(@game, player, choices, from)
+  claim if plays.allows(@game, player, choices, from, to) {
+    @winner(to) == player and @is_sound_move(player, from, to)
+  }
+
+  unfold @is_settled(0, @order.size)
+  prove @is_won(0, @order.size, from)
+  if plays.allows(@game, player, choices, from, to) {
+    prove moves_from(@game, from).has(u32(to)), @follows(from, u32(to))
+  }
+}
+
+spec fn Solver.has_winners_choices(self, choices: [u32?]) -> Bool {
+  choices.size == @order.size and every state, winner in @winners {
+    if @is_owned_by(state, winner) { choices[state] == @choices[state] }
   }
 }
 

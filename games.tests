@@ -46,3 +46,26 @@ test "a NaN is refused, as a state or as a move" {
   expect Arena([1.0, nan], _ => :hero, _ => []) fails :unordered_state(_)
   expect Arena([1.0], _ => :hero, _ => [nan]) fails :unknown_target(_, _)
 }
+
+// The proofs don't cover functions with effects, or count their calls.
+test "each function is asked once about each state that it's for" {
+  var owners = List<Int>(), moved = List<Int>(), chosen = List<Int>()
+  arena = Arena<Int>.new(
+    [2, 0, 1, 2, 0],
+    state => {
+      owners.push(state)
+      if state == 1 { :rival } else { :hero }
+    },
+    state => {
+      moved.push(state)
+      [state]
+    },
+  )
+
+  arena.safety(_ => true).check_strategy(:hero, [0], state => {
+    chosen.push(state)
+    state
+  })
+
+  expect owners.sorted() == [0, 1, 2] and moved.sorted() == [0, 1, 2] and chosen.sorted() == [0, 2]
+}

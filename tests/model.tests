@@ -29,8 +29,10 @@ pub fn Model.random(edit rng: random.Rng, goal: Goal, size: Size) -> Model {
 }
 
 // The same game, for the package to solve.
-pub fn Model.game(self) -> Game<Int> {
-  numbers = List.filled_by(@states.size, state => state)
+pub fn Model.game(self) -> Game<Int> { @game_of(List.filled_by(@states.size, state => state)) }
+
+// Its states can be listed in any order, and more than once.
+pub fn Model.game_of(self, numbers: [Int]) -> Game<Int> {
   arena = Arena<Int>.new(numbers, state => @states[state].owner, state => @states[state].moves)
   match @goal {
     :reachability => arena.reachability(state => @states[state].label == 0)

@@ -103,3 +103,19 @@ test "each state's winner beats every opponent, in every parity game of three st
     }
   }
 }
+
+test "the order in which states are listed changes no winner and no move" {
+  goal = each(Goal.all)
+  var rng = random.new(8)
+  for round in 0..300 {
+    model = Model.random(edit rng, goal, round % 30)
+    var listed = List.filled_by(2 * model.states.size, at => at / 2)
+    rng.shuffle(edit listed)
+
+    (plain, shuffled) = (model.game().solve(), model.game_of(listed).solve())
+    for state in listed {
+      expect shuffled.winner(state) == plain.winner(state)
+      expect shuffled.winning_move(state) == plain.winning_move(state)
+    }
+  }
+}

@@ -64,7 +64,7 @@ A state can be of any type that's `Ordered`, can be copied and holds no borrows.
 | `solution.winner(state)` | Who can force a win from there, or none for an unknown state. |
 | `solution.region(player)` | All the states that a player wins. |
 | `solution.winning_move(state)` | Where the state's owner should move, or none if they can't force a win or the play is over. |
-| `game.check(solution)` | Fails unless every state has a winner whose strategy wins. |
+| `game.check(solution)` | Fails unless every state has a winner whose strategy wins. `solve` doesn't call it. |
 | `game.check_strategy(player, region, strategy)` | Fails with `:beaten(defeat)` if the strategy can be beaten from any state of the region. Play may leave the region, so long as the strategy still wins. |
 
 A `Defeat` has the `play` that beats the strategy, and its `ending`: `:lost` by the rules,
@@ -77,25 +77,52 @@ O(log n). After indexing, reachability and safety are solved by attractors in O(
 Zielonka's algorithm, which can take exponential time. Apart from looking up states, a check takes
 O(n + m), and for parity up to a pass and a sort for each distinct priority. Memory is O(n + m).
 
-A random game with a million states and three million moves takes about a second to index, about a
-second to solve for any goal, and some 120 MB (test/large.stet). An arena holds up to 2^30 states.
+A random game with a million states and three million moves takes under a second to index, and about
+half a second or less to solve for any goal, in some 90 MB. Checking the solution takes about half a
+second more (test/large.stet). An arena holds up to 2^30 states.
 
 ## What's proved, and what isn't
 A strategy *wins* if, whatever the opponent does, it always has a legal move, no play ends in a loss,
-and no play closes a loop that would lose if it were repeated (src/plays.stet). That this covers
-endless plays is a short argument on paper: the highest priority that recurs is the highest on some
-loop. The proofs are about the game after its states have been numbered.
+and no play closes a loop that would lose if it were repeated (src/plays.stet).
 
 **Proved**
-- The checker never accepts a strategy that can be beaten from its claimed region. Its search isn't
-  trusted: each acceptance is confirmed at run time by a small proved function.
+- The game is the one that you described. An arena has just your states, each with your owner and your
+  moves, and a goal has your targets, safe states or priorities. `explore` finds just the states that
+  the starts lead to. An arena is refused only for a NaN or a move to an unlisted state.
+- `solve` gives every state a winner, whose strategy wins from there, for all three goals. It always
+  finishes and never panics. This is proved of the algorithms, and nothing is checked as it runs.
+- `winner`, `region` and `winning_move` give back that answer, in your own states, and never panic.
 - No state can be won by both players, whatever their strategies.
-- `solve` always finishes, and gives every state a winner, whose strategy wins from there.
+- For reachability and safety, `solve` takes at most 100 (n + m + 1) steps, as Stet counts them.
+- In terms of your own functions, if a player starts on a state that they win and makes the solution's
+  moves, then the hero of a safety game is never on an unsafe state, the hero of a reachability game
+  repeats no state before reaching a target, and each loop of a parity game has a highest priority
+  that favors that player. None of them is ever stuck before the play ends (proved.stet).
+
+**Checked on every call**
+
+The checker's search isn't proved. A small proved function confirms each of its verdicts, and the call
+would panic rather than give a wrong one. So it's proved that whenever these calls give a verdict:
+- `check_strategy` accepts a strategy just if it wins from every state of the region. A `Defeat` is a
+  real play from that region, in which the loser follows the strategy and loses as its `ending` says.
+- `check` accepts a solution just if it's for the same states, and every winner's strategy wins. So it
+  never rejects the game's own solution.
 
 **Only tested**
-- That the checker never panics. The solver is compared with a model that plays games out,
-  on every parity game with three states and three priorities, and on thousands of random games for
-  each goal.
-- That the checker rejects only strategies that can be beaten, and that its defeats are real plays.
-- Numbering your states, moves, goal and strategy, and turning the answers back into your states.
-- The running times.
+- That the checker always gives a verdict, and doesn't panic. It's compared with a model that plays
+  games out, on thousands of random games for each goal, and it accepts and beats strategies in games
+  of a million states.
+- That building an arena or a goal doesn't panic, and how often your functions are called.
+- That `winning_move` is none where the owner can't win or the play is over.
+- The other running times, and memory. test/growth.stet fails if solving and checking a reachability or
+  safety game that's 64 times as large takes over 512 times as long.
+
+**Where the proofs stop**
+- They're about finite plays. That this covers endless ones is a short argument on paper: the highest
+  priority that recurs is the highest on some loop.
+- The solver and the checker work on numbered states, so their proofs hold for any type of state. The
+  calls that turn states into numbers and back are proved for `Int` and `(Text, F64)`, and for the
+  records in examples/. `explore` is proved for `Int` and those records, and the laws in terms of your
+  own functions for `Int`. Other types run the same code, but have no proof here.
+- They suppose that your functions have no effects, and return the same answer each time.
+- They assume the claims of std and of the graph library, and that memory doesn't run out.

@@ -93,7 +93,8 @@ and no play closes a loop that would lose if it were repeated (src/plays.stet).
   finishes and never panics. This is proved of the algorithms, and nothing is checked as it runs.
 - `winner`, `region` and `winning_move` give back that answer, in your own states, and never panic.
 - No state can be won by both players, whatever their strategies.
-- For reachability and safety, `solve` takes at most 100 (n + m + 1) steps, as Stet counts them.
+- For reachability and safety, `solve` works out at most three attractors, and each searches back from
+  a state at most once. That this adds up to linear time is only tested.
 - In terms of your own functions, if a player starts on a state that they win and makes the solution's
   moves, then the hero of a safety game is never on an unsafe state, the hero of a reachability game
   repeats no state before reaching a target, and each loop of a parity game has a highest priority
@@ -114,7 +115,7 @@ would panic rather than give a wrong one. So it's proved that whenever these cal
   of a million states.
 - That building an arena or a goal doesn't panic, and how often your functions are called.
 - That `winning_move` is none where the owner can't win or the play is over.
-- The other running times, and memory. test/growth.stet fails if solving and checking a reachability or
+- The running times, and memory. test/growth.stet fails if solving and checking a reachability or
   safety game that's 64 times as large takes over 512 times as long.
 
 **Where the proofs stop**

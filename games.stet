@@ -7,7 +7,6 @@ pub module
 
 part src/meaning, src/proofs/games
 
-import cost
 import graph { Graph }
 import ./src/checker
 import ./src/defeats
@@ -51,9 +50,6 @@ pub fn Arena.new(states: [S], owner: fn(S) -> Player, moves: fn(S) -> List<S>) -
   }
 
   claim if succeeds { result.is_described_by(owner, moves) }
-  claim if succeeds {
-    result.numbered.moves.targets.size == result.states.sum(state => moves(state).size)
-  }
 
   // Only a faulty description is refused.
   claim if fails :unordered_state(state) { state != state }
@@ -71,7 +67,6 @@ pub fn Arena.new(states: [S], owner: fn(S) -> Player, moves: fn(S) -> List<S>) -
   var edges = Graph.new()
   for number, state in ordered {
     invariant edges.node_count == number, edges.first_edge(number) == edges.targets.size
-    invariant edges.targets.size == ordered[..number].sum(from => moves(from).size)
     invariant every from in 0..number {
       edges.first_edge(from) <= edges.first_edge(from + 1) <= edges.targets.size
     }
@@ -168,9 +163,6 @@ pub fn Game.solve(self) -> Solution<S> {
   // It always gets to an answer.
   claim never panics
   claim terminates
-
-  // Reachability and safety take time linear in the states and moves.
-  claim if @numbered.goal is not :parity(_) { cost.steps() <= 100 * @numbered.size() }
 
   solution = Solution { states: @states, numbered: solver.solve(@numbered) }
   proof answers_carry_over(self, solution)

@@ -35,9 +35,6 @@ pub fn Game.state_count(self) -> Size { @arena.owners.size }
 
 pub fn Game.move_count(self) -> Size { @arena.moves.targets.size }
 
-// What a linear time is measured by. It's never 0, so that it covers a fixed amount of work too.
-pub spec fn Game.size(self) -> Int { @state_count() + @move_count() + 1 }
-
 // Returns the winner of a play that ends at this state, or none if play goes on from it.
 pub fn Game.winner_at(self, state: Size) -> Player? {
   require state < @state_count()

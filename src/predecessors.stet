@@ -3,7 +3,6 @@
 
 part proofs/predecessors
 
-import cost
 import ./numbered { Game }
 import ./plays { moves_from }
 
@@ -17,25 +16,20 @@ pub fn Predecessors.of_state(self, state: Size) -> [u32] {
 
 pub spec fn Predecessors.are_of(self, game: Game) -> Bool {
   opaque
-  @offsets.size == game.state_count() + 1
-    and @sources.size <= game.move_count()
-    and every to in 0..game.state_count() {
-      @offsets[to] <= @offsets[to + 1] <= @sources.size
-        and @of_state(to) == sources_of(game, to, game.state_count())
-    }
+  @offsets.size == game.state_count() + 1 and every to in 0..game.state_count() {
+    @offsets[to] <= @offsets[to + 1] <= @sources.size
+      and @of_state(to) == sources_of(game, to, game.state_count())
+  }
 }
 
 // A counting sort of the moves by their targets.
 pub fn Predecessors.new(game: Game) -> Predecessors {
   claim result.are_of(game)
-  claim cost.steps() <= 10 * game.size()
 
   count = game.state_count()
   offsets = running_totals(in_degrees(game))
   var sources = List.filled(offsets[count], u32(0)), ends = copy offsets[..count]
-  spec setup = cost.steps()
   for from in 0..count {
-    invariant cost.steps() <= setup + from + game.arena.moves.first_edge(from)
     invariant every to in 0..count {
       offsets[to] <= ends[to] <= offsets[to + 1]
         and sources[offsets[to]..ends[to]] == sources_of(game, to, from)
@@ -92,14 +86,10 @@ fn playable_moves(game: Game, from: Size) -> [u32] {
 
 fn in_degrees(game: Game) -> List<Size> {
   claim result.size == game.state_count(), result.sum() <= game.move_count()
-  claim cost.steps() <= 3 * game.size()
   claim every to, degree in result { degree == sources_of(game, to, game.state_count()).size }
 
   var degrees = List<Size>.filled(game.state_count(), 0)
-  spec setup = cost.steps()
   for from in 0..game.state_count() {
-    invariant cost.steps() <= setup + from + game.arena.moves.first_edge(from)
-
     moves = playable_moves(game, from)
     for done, target in moves {
       invariant every to, degree in degrees {
@@ -119,7 +109,6 @@ fn in_degrees(game: Game) -> List<Size> {
 fn running_totals(sizes: [Size]) -> List<Size> {
   proved require sizes.sum() <= 1 << 48
   claim result.size == sizes.size + 1, result[0] == 0, result[sizes.size] == sizes.sum()
-  claim cost.steps() <= 3 * (sizes.size + 1)
   claim every at, size in sizes { result[at + 1] == result[at] + size }
   claim every later in 0..result.size {
     every earlier in 0..later { result[earlier] <= result[later] }

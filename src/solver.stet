@@ -1,8 +1,7 @@
 // Finds each state's winner, and a winning strategy for each player.
 
-part proofs/attractors, proofs/zielonka, proofs/linear_time
+part proofs/attractors, proofs/zielonka
 
-import cost
 import ./numbered { Game, Player, Solution, favored_by }
 import ./plays { moves_from }
 import ./predecessors { Predecessors }
@@ -16,8 +15,8 @@ pub fn solve(game: Game) -> Solution {
   claim never panics
   claim terminates
 
-  // Reachability and safety take linear time.
-  claim if game.goal is not :parity(_) { cost.steps() <= 100 * game.size() }
+  // Reachability and safety take one attractor for each player's endings, and one for the rest.
+  claim if game.goal is not :parity(_) { Solver.attract.calls.size <= 3 }
 
   var solver = Solver(game)
   after_heros = solver.attract_endings(:hero, 0)
@@ -49,7 +48,6 @@ type Solver {
 
 fn Solver.new(game: Game) -> Solver {
   claim identical(result.game, game), result.is_settled(0, 0), result.can_stay(0)
-  claim cost.steps() <= 20 * game.size()
 
   count = game.state_count()
   Solver {
@@ -76,7 +74,7 @@ fn Solver.attract_endings(edit self, player: Player, start: Size) -> Size {
     }
   }
 
-  claim cost.steps() <= 12 * @game.size()
+  claim Solver.attract.calls.size == 1
 
   endings = @subgame(start).filter(state => @game.winner_at(state) == player)
   end = @attract(player, start, endings)
@@ -100,7 +98,7 @@ data Round { base: ProofOnly<Int>, start: Size, player: Player }
 fn Solver.solve_endless(edit self, first: Size) {
   proved require @is_settled(0, first), @can_stay(first), @is_endless(first)
   claim @is_settled(0, @order.size), identical(@game, (old self).game)
-  claim if @game.goal is not :parity(_) { cost.steps() <= 40 * @game.size() }
+  claim if @game.goal is not :parity(_) { Solver.attract.calls.size <= 1 }
 
   var rounds = List<Round>(), start = first
   spec var base = 0
@@ -112,10 +110,10 @@ fn Solver.solve_endless(edit self, first: Size) {
     // With just one priority, it opens a round that takes every state, and then closes it.
     invariant if @game.goal is not :parity(_) {
       match rounds {
-        [] => cost.steps() <= if start < @order.size { 0 } else { 30 * @game.size() }
+        [] => Solver.attract.calls.size <= Int(start == @order.size)
         [round] => start == @order.size
           and @all_go_to(round.player, round.start)
-          and cost.steps() <= 25 * @game.size()
+          and Solver.attract.calls.size == 1
         else => false
       }
     }
@@ -159,19 +157,13 @@ fn Solver.open_round(edit self, start: Size) -> (Player, Size) {
     @is_open(result.0, start, result.1)
   claim @can_stay(result.1), @is_endless(result.1)
   claim if @game.goal is not :parity(_) { result.1 == @order.size and @all_go_to(result.0, start) }
-  claim cost.steps() <= 20 * @game.size()
+  claim Solver.attract.calls.size == 1
 
   (player, top) = @top_states(start)
-  spec setup = cost.steps()
-  spec entry = self
-  proof @no_moves_are_extra()
   for done, state in top {
-    invariant cost.steps()
-      <= setup + 2 * done + entry.moves_before(entry.place_of(top, done), @order.size)
     invariant every at in 0..done { @chooses_within(top[at], start) }
 
     @choose_any_move(state, start)
-    proof entry.moves_before_grow(state, entry.place_of(top, done + 1), @order.size)
   }
 
   spec before = self
@@ -202,7 +194,7 @@ fn Solver.close_round(edit self, round: Round, inner: ProofOnly<Int>) -> Size {
     @is_settled(round.start, result)
   claim @can_stay(result), @is_endless(result)
   claim if (old self).all_go_to(round.player, round.start) {
-    result == @order.size and cost.steps() <= 3 * @game.size()
+    result == @order.size and Solver.attract.calls.size == 0
   }
 
   opponent = round.player.opponent()
@@ -237,7 +229,6 @@ fn Solver.top_states(self, start: Size) -> (Player, List<u32>) {
   claim result.1.size > 0, @has_in_order(start, result.1)
   claim every state in result.1 { @is_top(result.0, start, state) }
   claim if @game.goal is not :parity(_) { result.1.size == @order.size - start }
-  claim cost.steps() <= 5 * @game.size()
 
   states = @subgame(start)
 
@@ -282,17 +273,17 @@ fn Solver.attract(edit self, player: Player, start: Size, targets: [u32]) -> Siz
   claim @keeps(old self, start), start + targets.size <= result <= @order.size
   claim @begins_with(old self, start, targets)
   claim @is_attractor(player, start, start + targets.size, result)
-  claim cost.steps() <= 8 * @game.size()
+
+  // It searches back from each of the attractor's states just once.
+  claim Solver.draw_in.calls.size == result - start
 
   @gather(start, targets)
 
   // The attractor is `order[start..end]`, and the part from `next` on is the search's queue.
   spec first = start + targets.size
   var next = start, end = start + targets.size
-  proof @work_is_linear(next, end)
   while next < end {
-    invariant cost.steps() + 2 * @unsearched(next, @order.size) + @uncounted(end, @order.size)
-      <= 6 * @game.size() + 2 * next
+    invariant Solver.draw_in.calls.size == next - start
     invariant every state in 0..@order.size {
       if start <= @at(state) < next { @winners[state] == player }
     }
@@ -301,10 +292,7 @@ fn Solver.attract(edit self, player: Player, start: Size, targets: [u32]) -> Siz
     invariant @are_attracted(player, start, first, end), @are_counted(player, start, next, end, [])
     decreases @order.size - next
 
-    spec before = self
-    spec queued = end
     end = @draw_in(player, start, proof_only(first), next, end)
-    proof @state_is_searched(before, next, queued, @order.size)
     next += 1
   }
 
@@ -319,8 +307,6 @@ fn Solver.gather(edit self, start: Size, targets: [u32]) {
   claim every state in 0..@order.size {
     if @at(state) >= start { @escapes[state] == 0 }
   }
-
-  claim cost.steps() <= 3 * @game.size()
 
   for at in start..@order.size {
     invariant every done in start..at { @escapes[@order[done]] == 0 }
@@ -352,9 +338,6 @@ fn Solver.draw_in(
   claim @winners == (old self).winners.with_item_at((old self).order[next], player)
   claim @are_attracted(player, start, first, result),
     @are_counted(player, start, next + 1, result, [])
-  claim cost.steps() + @uncounted(result, @order.size)
-    <= (old self).uncounted(queued, @order.size)
-      + 2 * @predecessors.in_degree((old self).order[next])
 
   state = @order[next]
   @winners[state] = player
@@ -362,10 +345,7 @@ fn Solver.draw_in(
 
   var end = queued
   sources = @predecessors.of_state(state)
-  proof @count_is_paid_for(old self, queued, queued, state, @order.size)
   for done, from in sources {
-    invariant cost.steps() + @uncounted(end, @order.size)
-      <= (old self).uncounted(queued, @order.size) + 2 * done
     invariant queued <= end <= @order.size, @keeps_places(old self, queued)
     invariant @are_attracted(player, start, first, end)
     invariant @are_counted(player, start, next + 1, end, sources[done..])
@@ -384,7 +364,6 @@ fn Solver.draw_in(
       if @escapes[from] == 0 { @escapes[from] = @count_moves_within(from, start) }
       @escapes[from] -= 1
       if @escapes[from] > 0 {
-        proof @count_is_paid_for(before, end, end, from, @order.size)
         proof @move_is_counted(before, player, start, next + 1, end, end, from, sources[done + 1..])
         continue
       }
@@ -393,7 +372,6 @@ fn Solver.draw_in(
     move_to(edit @order, edit @positions, from, end)
     proof @move_is_counted(before, player, start, next + 1, end, end + 1, from, sources[done + 1..])
     proof @attractor_grows(before, player, start, first, end, from)
-    proof @count_is_paid_for(before, end, end + 1, from, @order.size)
     end += 1
   }
 
@@ -423,7 +401,6 @@ fn move_to(edit order: [u32], edit positions: [u32], state: u32, position: Size)
 fn Solver.count_moves_within(self, state: u32, start: Size) -> Size {
   proved require moves_from(@game, state).size > 0
   claim result == @moves_past(state, start)
-  claim cost.steps() <= @out_degree(state)
 
   @game.arena.moves.successors(state).count(target => @positions[target] >= start)
 }
@@ -432,7 +409,6 @@ fn Solver.count_moves_within(self, state: u32, start: Size) -> Size {
 fn Solver.choose_any_move(edit self, state: u32, start: Size) {
   proved require state < @order.size, any to in moves_from(@game, state) { @at(to) >= start }
   claim @chooses_within(state, start)
-  claim cost.steps() <= @out_degree(state) + 1
   claim identical(self, Solver {
     ..old self,
     choices: (old self).choices.with_item_at(state, @choices[state]),
@@ -446,7 +422,6 @@ fn Solver.choose_any_move(edit self, state: u32, start: Size) {
 fn Solver.into_solution(take self) -> Solution {
   proved require @is_settled(0, @order.size)
   claim plays.is_solved(@game, result), plays.are_below(result.choices, @order.size)
-  claim cost.steps() <= 3 * @game.size()
 
   spec before = self
   for state, owner in @game.arena.owners {

@@ -49,23 +49,3 @@ pub proof fn Predecessors.match_moves(self, game: Game, to: u32) {
     sources_match_moves(game, from, to, game.state_count())
   }
 }
-
-// How many moves go to the first `count` states.
-pub spec fn Predecessors.moves_to_first(self, count: Int) -> Int {
-  decreases count
-
-  if count <= 0 { 0 } else { @moves_to_first(count - 1) + @in_degree(count - 1) }
-}
-
-pub spec fn Predecessors.in_degree(self, state: Int) -> Int {
-  claim result >= 0
-
-  max((@offsets.get(state + 1) else 0) - (@offsets.get(state) else 0), 0)
-}
-
-pub proof fn Predecessors.have_no_more_moves(self, game: Game) {
-  require @are_of(game)
-  claim @moves_to_first(game.state_count()) <= game.move_count()
-
-  prove every count in 0..game.state_count() + 1 { @moves_to_first(count) <= @offsets[count] }
-}

@@ -23,6 +23,12 @@ spec fn Solver.is_endless(self, start: Int) -> Bool {
 
 spec fn Solver.winner(self, state: Int) -> Player { @winners.get(state) else :hero }
 
+spec fn Solver.all_go_to(self, player: Player, start: Int) -> Bool {
+  every state in 0..@order.size {
+    if @at(state) >= start { @winners[state] == player }
+  }
+}
+
 // Whether the state's winner may have to face this move, or chooses it.
 spec fn Solver.follows(self, from: Int, to: u32) -> Bool {
   not @is_owned_by(from, @winner(from)) or @choice(from) == to

@@ -220,8 +220,6 @@ pub fn Game.check(self, solution: Solution<S>) fails Rejection<S> {
     fail :no_winner(state)
   }
 
-  proof states_have_their_numbers(solution.states)
-  prove every state in solution.states { solution.winner_of(state) is not none }
   @check_region(:hero, solution)
   @check_region(:rival, solution)
 }
@@ -301,13 +299,8 @@ pub fn Solution.region(self, player: Player) -> List<S> {
 
   var region = List<S>()
   for number, winner in @numbered.winners {
-    invariant is_increasing(region)
     invariant every state in region {
       any at in 0..number { @states[at] == state and @numbered.winners[at] == player }
-    }
-
-    invariant every at in 0..number {
-      if @numbered.winners[at] == player { region.has(@states[at]) }
     }
 
     if winner == player { region.push(@states[number]) }

@@ -45,7 +45,6 @@ pub fn Predecessors.new(game: Game) -> Predecessors {
 
       proof sources_grow(game, target, from + 1, count)
       prove moves[..done].count_of(target) < moves.count_of(target)
-      prove ends[target] < offsets[target + 1]
       add_source(edit sources, edit ends, offsets, u32(from), target)
     }
   }

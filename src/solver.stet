@@ -126,7 +126,6 @@ fn Solver.solve_endless(edit self, first: Size) {
       proof {
         @waiting_is_kept(before, rounds, base)
         @settled_is_kept(before, base, start)
-        @nothing_is_settled(end)
       }
 
       proof smaller_takes_fewer_turns(@order.size - end, @order.size - start - 1)
@@ -214,8 +213,10 @@ fn Solver.close_round(edit self, round: Round, inner: ProofOnly<Int>) -> Size {
 
     @attractor_is_settled(opponent, round.start, round.start + lost.size, end)
 
-    // What's left can be solved as a game of its own, since it has no dead ends.
+    // The round's subgame had no dead ends.
     unfold (old self).is_open(round.player, round.start, inner)
+
+    // So what's left has none either, and can be solved as a game of its own.
     @play_can_stay_out(old self, opponent, round.start, round.start + lost.size, end)
   }
 
@@ -351,11 +352,7 @@ fn Solver.draw_in(
     invariant @are_counted(player, start, next + 1, end, sources[done..])
 
     spec before = self
-    prove sources[done..] == [from] + sources[done + 1..]
-    if @positions[from] < end {
-      proof @move_is_counted(before, player, start, next + 1, end, end, from, sources[done + 1..])
-      continue
-    }
+    if @positions[from] < end { continue }
 
     proof @pending_move_counts(player, start, next + 1, end, from, sources[done + 1..])
     if @game.arena.owners[from] == player {

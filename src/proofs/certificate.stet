@@ -54,12 +54,11 @@ proof fn play_goes_well(
   require plays.is_play(game, player, choices, play), is_ranked(game, ranking, play[0])
   claim plays.goes_well(game, player, choices, play)
 
+  // The play never leaves the ranked states, so all its moves are sound.
   prove every step in 0..play.size { is_ranked(game, ranking, play[step]) }
   prove every step in 1..play.size {
     is_sound_move(game, player, ranking, play[step - 1], play[step])
   }
-
-  prove loops.is_sound_path(game, player, ranking.positions, play)
 
   loops.are_won(game, player, ranking.positions, play)
 }

@@ -25,13 +25,6 @@ proof fn answers_carry_over<S: Ordered + Copy + Owned>(game: Game<S>, solution: 
   // Turning a choice into a state, and that back into a number, gives the same choice.
   prove every number, winner in solution.numbered.winners {
     plays.wins_from(game.numbered, winner, game.choices_in(solution), number)
-  } by {
-    plays.only_legal_choices_matter(
-      game.numbered,
-      winner,
-      solution.numbered.choices,
-      game.choices_in(solution),
-    )
   }
 }
 

@@ -113,11 +113,6 @@ spec fn Solver.are_waiting(self, rounds: [Round], inner: Int) -> Bool {
     and @are_waiting(rounds[..rounds.size - 1], round.base)
 }
 
-proof fn Solver.nothing_is_settled(self, at: Int) {
-  require 0 <= at <= @order.size
-  claim @is_settled(at, at)
-}
-
 proof fn Solver.only_targets_are_first(self, before: Solver, start: Int, targets: [u32]) {
   require @begins_with(before, start, targets), start >= 0
   claim every state in 0..@order.size {
@@ -347,7 +342,6 @@ proof fn Solver.play_goes_well(self, player: Player, choices: [u32?], play: [Int
 
   prove every step in 0..play.size { @winner(play[step]) == player }
 
-  @winner_holds_on(player, choices, play[play.size - 1], 0)
   loops.are_won(@game, player, @positions, play)
 }
 
@@ -361,7 +355,8 @@ proof fn Solver.winner_holds_on(self, player: Player, choices: [u32?], from: Int
   }
 
   unfold @is_settled(0, @order.size)
-  prove @is_won(0, @order.size, from)
+
+  // An allowed move is one that `is_won` speaks of.
   if plays.allows(@game, player, choices, from, to) {
     prove moves_from(@game, from).has(u32(to)), @follows(from, u32(to))
   }

@@ -92,6 +92,7 @@ and no play closes a loop that would lose if it were repeated (src/plays.stet).
 - `solve` gives every state a winner, whose strategy wins from there, for all three goals. It always
   finishes and never panics. This is proved of the algorithms, and nothing is checked as it runs.
 - `winner`, `region` and `winning_move` give back that answer, in your own states, and never panic.
+  `winning_move` gives a move just where the state's owner can force a win and play goes on.
 - No state can be won by both players, whatever their strategies.
 - For reachability and safety, `solve` works out at most three attractors, and each searches back from
   a state at most once. That this adds up to linear time is only tested.
@@ -114,7 +115,6 @@ would panic rather than give a wrong one. So it's proved that whenever these cal
   games out, on thousands of random games for each goal, and it accepts and beats strategies in games
   of a million states.
 - That building an arena or a goal doesn't panic, and how often your functions are called.
-- That `winning_move` is none where the owner can't win or the play is over.
 - The running times, and memory. test/growth.stet fails if solving and checking a reachability or
   safety game that's 64 times as large takes over 512 times as long.
 

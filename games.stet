@@ -160,6 +160,14 @@ pub fn Game.solve(self) -> Solution<S> {
   claim plays.is_solved(@numbered, result.numbered) and identical(result.states, @states)
   claim @is_solved_by(result)
 
+  // No move is called winning where its player can't force a win, or the play is over.
+  claim every number, state in @states {
+    if result.move_from(state) is not none {
+      result.winner_of(state) == @numbered.arena.owners[number]
+        and not plays.is_over(@numbered, number)
+    }
+  }
+
   // It always gets to an answer.
   claim never panics
   claim terminates

@@ -11,6 +11,15 @@ pub spec fn is_solved(game: Game, solution: Solution) -> Bool {
     and every state, winner in solution.winners { wins_from(game, winner, solution.choices, state) }
 }
 
+// A state has a choice only if its owner is its winner, and play goes on from it.
+pub spec fn has_no_stray_choices(game: Game, solution: Solution) -> Bool {
+  every state, choice in solution.choices {
+    if choice is not none {
+      solution.winners.get(state) == game.arena.owners.get(state) and not is_over(game, state)
+    }
+  }
+}
+
 // However the opponent moves, no play from `start` goes wrong for a player who follows `choices`.
 // That covers endless plays too: the highest priority that recurs in one is the highest on some
 // loop.

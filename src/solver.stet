@@ -10,6 +10,7 @@ import ./proofs/loops { favors, priority_of }
 pub fn solve(game: Game) -> Solution {
   // Each state's winner can't be beaten from there.
   claim plays.is_solved(game, result), plays.are_below(result.choices, game.state_count())
+  claim plays.has_no_stray_choices(game, result)
 
   // It always gets to an answer.
   claim never panics
@@ -45,6 +46,7 @@ type Solver {
   claim @order.size == @game.state_count(), are_inverse(@order, @positions)
   claim @escapes.size == @order.size, @winners.size == @order.size, @choices.size == @order.size
   claim @predecessors.are_of(@game), plays.are_below(@choices, @order.size)
+  claim every state, choice in @choices { choice is none or not plays.is_over(@game, state) }
 
 fn Solver.new(game: Game) -> Solver {
   claim identical(result.game, game), result.is_settled(0, 0), result.can_stay(0)
@@ -419,9 +421,14 @@ fn Solver.choose_any_move(edit self, state: u32, start: Size) {
 fn Solver.into_solution(take self) -> Solution {
   proved require @is_settled(0, @order.size)
   claim plays.is_solved(@game, result), plays.are_below(result.choices, @order.size)
+  claim plays.has_no_stray_choices(@game, result)
 
   spec before = self
   for state, owner in @game.arena.owners {
+    invariant every done in 0..state {
+      @choices[done] is none or @winners[done] == @game.arena.owners[done]
+    }
+
     if @winners[state] != owner { @choices[state] = none }
   }
 

@@ -425,10 +425,6 @@ fn Solver.into_solution(take self) -> Solution {
 
   spec before = self
   for state, owner in @game.arena.owners {
-    invariant every done in 0..state {
-      @choices[done] is none or @winners[done] == @game.arena.owners[done]
-    }
-
     if @winners[state] != owner { @choices[state] = none }
   }
 

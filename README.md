@@ -71,15 +71,33 @@ A `Defeat` has the `play` that beats the strategy, and its `ending`: `:lost` by 
 `:no_legal_move` if the strategy's move is missing or illegal, or `:loops_from(at)` if the opponent
 wins by repeating `play[at..]`.
 
+`check_strategy` asks your strategy about every state that the player owns, even dead ends and states
+that play never reaches. So return none where you have no move, rather than panic.
+
+`explore` doesn't know the goal, so it goes on past targets and unsafe states. Give those no moves if
+the game would otherwise have endlessly many states.
+
 ## Speed
 For n states and m moves, indexing takes O((n + m) log n) comparisons, and looking up a state takes
 O(log n). After indexing, reachability and safety are solved by attractors in O(n + m). Parity uses
 Zielonka's algorithm, which can take exponential time. Apart from looking up states, a check takes
 O(n + m), and for parity up to a pass and a sort for each distinct priority. Memory is O(n + m).
 
-A random game with a million states and three million moves takes under a second to index, and about
-half a second or less to solve for any goal, in some 90 MB. Checking the solution takes about half a
-second more (test/large.stet). An arena holds up to 2^30 states.
+The random game in test/large.stet has a million states, with three moves each. Indexing it, solving it
+for any goal and checking the solution each take up to about two seconds, depending on the machine, in
+some 90 MB. An arena holds up to 2^30 states.
+
+**Much smaller parity games can take minutes if they have many distinct priorities,** so use as few as
+you can. These have about as many priorities as states:
+
+| Game | Time to solve |
+|-|-|
+| 100,000 states, each with just a move to itself | over two minutes |
+| 40,000 states, each with two random moves | from under a second to over four minutes |
+| 1,000 unconnected random games of ten states, in one arena | over four minutes |
+| 2,000 states, each with a move to itself and two random moves to states no later than itself | over four minutes |
+
+A check can be slow too. It took 24 seconds for 40,000 states whose loops nest 20,000 deep.
 
 ## What's proved, and what isn't
 A strategy *wins* if, whatever the opponent does, it always has a legal move, no play ends in a loss,

@@ -53,7 +53,8 @@ state. A target or an unsafe state ends the play first, so it needs no moves. If
 to count as staying there forever, give it a move to itself.
 
 ## The calls
-A state can be of any type that's `Ordered`, can be copied and holds no borrows.
+A state can be of any type that's `Ordered`, can be copied and holds no borrows. A state can't hold a
+`Player`, which isn't ordered, so say whose turn it is with a Bool or a number.
 
 | Call | What it does |
 |-|-|

@@ -72,8 +72,14 @@ A `Defeat` has the `play` that beats the strategy, and its `ending`: `:lost` by 
 `:no_legal_move` if the strategy's move is missing or illegal, or `:loops_from(at)` if the opponent
 wins by repeating `play[at..]`.
 
-`check_strategy` asks your strategy about every state that the player owns, even dead ends and states
-that play never reaches. So return none where you have no move, rather than panic.
+`check_strategy` asks your strategy only where it has to move, so it needn't be defined anywhere else.
+It's asked about a state at most once, in no promised order, and only if all of these are true:
+- The player owns the state.
+- Some play from the region gets there, with the player following the strategy and the opponent making
+  any legal moves. The region's own states count. A play goes no further than a missing or illegal move.
+- The play isn't over there, so it's never asked at a target, an unsafe state or a dead end.
+
+A region with an unknown state is refused before anything is asked.
 
 `explore` doesn't know the goal, so it goes on past targets and unsafe states. Give those no moves if
 the game would otherwise have endlessly many states.

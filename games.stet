@@ -8,6 +8,7 @@ pub module
 part src/meaning, src/proofs/games
 
 import graph { Graph }
+import ./src/asking
 import ./src/checker
 import ./src/defeats
 import ./src/numbered
@@ -179,7 +180,7 @@ pub fn Game.solve(self) -> Solution<S> {
 
 // Checks that a strategy, from whatever source, wins against any opponent from each state of a
 // region. Play may leave the region, so it can be just the state where the game begins. `strategy`
-// is called once for each state that the player owns, and may return none wherever it isn't needed.
+// is only called where a play from the region needs its move, and at most once for each state.
 pub fn Game.check_strategy(self, player: Player, region: [S], strategy: fn(S) -> S?)
     fails Rejection<S> {
   // A strategy that can be beaten from any state of the region is never accepted.
@@ -202,13 +203,12 @@ pub fn Game.check_strategy(self, player: Player, region: [S], strategy: fn(S) ->
 
   starts =
     region.map(state => Int(number_of(@states, state) else fail Rejection<S>.unknown_state(state)))
-  choices: List<u32?> = List.filled_by(@states.size, number => {
-    if @numbered.arena.owners[number] != player { return none }
+  asking.Answers { reached, choices } = asking.follow(@numbered, player, starts, number => {
     u32(try number_of(@states, try strategy(@states[number])))
   })
 
   proof plays.only_legal_choices_matter(@numbered, player, choices, @choices_of(strategy))
-  if checker.find_defeat(@numbered, player, starts, choices) is some(defeat) {
+  if checker.find_defeat(@numbered, player, starts, choices, reached) is some(defeat) {
     play = defeat.play.map(number => @states[number])
     proof {
       states_have_their_numbers(@states)

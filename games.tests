@@ -67,5 +67,5 @@ test "each function is asked once about each state that it's for" {
     state
   })
 
-  expect owners.sorted() == [0, 1, 2] and moved.sorted() == [0, 1, 2] and chosen.sorted() == [0, 2]
+  expect owners.sorted() == [0, 1, 2] and moved.sorted() == [0, 1, 2] and chosen == [0]
 }

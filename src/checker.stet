@@ -9,8 +9,15 @@ import ./plays
 import ./ranking
 
 // Returns a play from one of the starts in which the player follows `choices` and loses, if there
-// is one.
-pub fn find_defeat(game: Game, player: Player, starts: [Int], choices: [u32?]) -> Defeat? {
+// is one. `reached` lists the states that such plays get to, and the first to lose is the one
+// shown.
+pub fn find_defeat(
+  game: Game,
+  player: Player,
+  starts: [Int],
+  choices: [u32?],
+  take reached: List<u32>,
+) -> Defeat? {
   // A strategy that can be beaten is never accepted.
   claim if result is none {
     every start in starts { plays.wins_from(game, player, choices, start) }
@@ -22,7 +29,7 @@ pub fn find_defeat(game: Game, player: Player, starts: [Int], choices: [u32?]) -
       and starts.has(defeat.play[0])
   }
 
-  defeat = try search(game, player, starts, choices)
+  defeat = try search(game, player, starts, choices, reached)
   if not defeats.confirms(game, player, choices, defeat) or not starts.has(defeat.play[0]) {
     panic("a defeat is a real play from one of the starts")
   }
@@ -30,7 +37,13 @@ pub fn find_defeat(game: Game, player: Player, starts: [Int], choices: [u32?]) -
   defeat
 }
 
-fn search(game: Game, player: Player, starts: [Int], choices: [u32?]) -> Defeat? {
+fn search(
+  game: Game,
+  player: Player,
+  starts: [Int],
+  choices: [u32?],
+  take reached: List<u32>,
+) -> Defeat? {
   claim if result is none {
     every start in starts { plays.wins_from(game, player, choices, start) }
   }
@@ -40,8 +53,6 @@ fn search(game: Game, player: Player, starts: [Int], choices: [u32?]) -> Defeat?
       and (game.arena.owners[from] != player or choices[from] == u32(edge.target))
   })
 
-  // allow(slow-guard): it's one pass over the starts, which the search makes anyway.
-  reached = allowed.reachable(starts)
   for state in reached {
     winner = game.winner_at(state)
     if allowed.successors(state).is_empty() and winner != player {

@@ -140,6 +140,25 @@ fn beaten_from_the_last() {
   expect_beaten("islands", game, numbers(million), state => state, [last, last], :loops_from(0))
 }
 
+// The strategy takes the first move, and would panic at the target, which has none.
+fn asked_along_a_line() {
+  last = million - 1
+  moves = List.filled_by(million, state => if state == last { List<Int>() } else { [state + 1] })
+  arena = Arena<Int>.new(numbers(million), _ => :hero, state => moves[state])
+  game = arena.reachability(state => state == last)
+  for start in [999_997, 0] {
+    var asked = List<Int>()
+    began = Clock.monotonic()
+    game.check_strategy(:hero, [start], state => {
+      asked.push(state)
+      moves[state][0]
+    })
+
+    Console.print("line, from {start}: {asked.size} asked in {(Clock.monotonic() - began).ms()} ms")
+    if asked.sorted() != numbers(million)[start..last] { panic("each turn should be asked once") }
+  }
+}
+
 fn main() {
   chain()
   hub()
@@ -148,4 +167,5 @@ fn main() {
   tangle()
   beaten_at_the_end()
   beaten_from_the_last()
+  asked_along_a_line()
 }

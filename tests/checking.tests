@@ -34,6 +34,32 @@ test "the checker rejects just the strategies that can be beaten, and shows how"
   expect accepted > 1000 and rejected > 1000
 }
 
+test "a strategy is asked only where it has to move, and at most once, in random games" {
+  goal = each(Goal.all)
+  var rng = random.new(8), spared = 0
+  for round in 0..6000 {
+    model = Model.random(edit rng, goal, 1 + round % 10)
+    player = Player.all[rng.below(2)]
+    region = List.filled_by(rng.below(4), _ => rng.below(model.states.size))
+    strategy = model.states.map(state => random_move(edit rng, state, model.states.size))
+
+    var asked = List<Int>(), is_beaten = false
+    model.game().check_strategy(player, region, state => {
+      asked.push(state)
+      strategy[state]
+    }) catch :beaten(_) {
+      is_beaten = true
+    }
+
+    turns = model.turns(player, strategy, region)
+    expect asked.all(state => turns.has(state)) and Set.of(asked).size == asked.size
+    expect is_beaten or asked.sorted() == turns
+    if 0 < turns.size < model.states.count(state => state.owner == player) { spared += 1 }
+  }
+
+  expect spared > 1000
+}
+
 test "one losing state spoils a region, wherever it's listed" {
   goal = each(Goal.all)
   var rng = random.new(6), late_rejections = 0
@@ -134,6 +160,15 @@ test "a losing loop is found inside a larger one that wins" {
     play: [4, 3, 2, 3],
     ending: :loops_from(1),
   })
+}
+
+test "the defeat that's shown is the nearest, and ties go by the order of the region and the moves" {
+  moves: List<List<Int>> = [[1, 4, 3], [2], [], [], []]
+  game =
+    Arena<Int>.new([0, 1, 2, 3, 4], _ => :rival, state => moves[state]).safety(state => state < 2)
+  expect game.check_strategy(:hero, [0], _ => none) fails :beaten(Defeat { play: [0, 4], .. })
+  expect game.check_strategy(:hero, [1, 0], _ => none) fails :beaten(Defeat { play: [1, 2], .. })
+  expect game.check_strategy(:hero, [0, 3, 2], _ => none) fails :beaten(Defeat { play: [3], .. })
 }
 
 test "putting off the target forever is a defeat" {

@@ -80,6 +80,23 @@ fn Model.wins_after(self, play: List<Int>, player: Player, strategy: Choices) ->
   strategy[state] is some(next) and moves.has(next) and @wins_after(play + [next], player, strategy)
 }
 
+// The states, in order, where the player has to move in some play that begins in the region and
+// follows the strategy.
+pub fn Model.turns(self, player: Player, strategy: Choices, region: [Int]) -> List<Int> {
+  Set.of(region.flat_map(start => @turns_after([start], player, strategy))).keys().sorted()
+}
+
+fn Model.turns_after(self, play: List<Int>, player: Player, strategy: Choices) -> List<Int> {
+  state = play[play.size - 1]
+  if @ending(state) is not none or play[..play.size - 1].has(state) { return [] }
+
+  State { owner, moves, .. } = @states[state]
+  played = moves.filter(next => owner != player or strategy[state] == next)
+  var turns = played.flat_map(next => @turns_after(play + [next], player, strategy))
+  if owner == player { turns.push(state) }
+  turns
+}
+
 pub fn other(player: Player) -> Player {
   if player == :hero { :rival } else { :hero }
 }

@@ -207,12 +207,33 @@ pub fn Game.check_strategy(self, player: Player, region: [S], strategy: fn(S) ->
     u32(try number_of(@states, try strategy(@states[number])))
   })
 
-  proof plays.only_legal_choices_matter(@numbered, player, choices, @choices_of(strategy))
+  spec visited = reached
+  prove choices.size == @states.size and @choices_of(strategy).size == @states.size
+  prove every number in visited {
+    if plays.is_turn_of(@numbered, player, number) {
+      choices[number] == choice_of(@states, strategy(@states[number]))
+    }
+  }
+
+  prove every number in visited {
+    if plays.is_turn_of(@numbered, player, number) {
+      choices[number] == @choices_of(strategy)[number]
+    }
+  }
+
+  proof plays.only_reached_choices_matter(
+    @numbered,
+    player,
+    choices,
+    @choices_of(strategy),
+    visited,
+  )
   if checker.find_defeat(@numbered, player, starts, choices, reached) is some(defeat) {
     play = defeat.play.map(number => @states[number])
     proof {
       states_have_their_numbers(@states)
       prove @numbers_of(play) == defeat.play
+      plays.play_is_shared(@numbered, player, choices, @choices_of(strategy), visited, defeat.play)
       defeats.disproves_a_win(@numbered, player, choices, defeat)
     }
 

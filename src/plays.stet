@@ -64,6 +64,24 @@ pub spec fn allows(game: Game, player: Player, choices: [u32?], from: Int, to: I
       or (choices.get(from) is some(some(choice)) and choice == to))
 }
 
+// The player owns the state, and play goes on from it.
+pub spec fn is_turn_of(game: Game, player: Player, state: Int) -> Bool {
+  game.arena.owners.get(state) == player and not is_over(game, state)
+}
+
+pub spec fn is_among(states: [u32], state: Int) -> Bool {
+  any other in states { other == state }
+}
+
+// No play leaves these states while the player follows `choices`.
+pub spec fn stays_among(game: Game, player: Player, choices: [u32?], states: [u32]) -> Bool {
+  every from in states {
+    every to: Int {
+      if allows(game, player, choices, from, to) { is_among(states, to) }
+    }
+  }
+}
+
 pub spec fn is_state(game: Game, state: Int) -> Bool { 0 <= state < game.arena.owners.size }
 
 // Each choice, legal or not, is one of the first `count` states.

@@ -2,27 +2,66 @@
 
 part of plays
 
-// The player's choice at a state of their own, if it's a state.
-pub spec fn own_choice(game: Game, player: Player, choices: [u32?], state: Int) -> u32? {
-  if game.arena.owners.get(state) != player { return none }
-  if choices.get(state) is some(some(choice)) and is_state(game, choice) { choice } else { none }
+// Two strategies make the same choice wherever it's the player's turn among these states.
+spec fn agree_among(game: Game, player: Player, a: [u32?], b: [u32?], states: [u32]) -> Bool {
+  every state in states {
+    if is_turn_of(game, player, state) { a.get(state) == b.get(state) }
+  }
 }
 
-// Two strategies that agree on the player's own states win from the same ones.
-pub proof fn only_legal_choices_matter(game: Game, player: Player, a: [u32?], b: [u32?]) {
-  require every state in 0..game.arena.owners.size {
-    own_choice(game, player, a, state) == own_choice(game, player, b, state)
-  }
-
-  claim every play: List<Int> {
-    is_play(game, player, a, play) == is_play(game, player, b, play)
-  }
-
-  claim every state: Int {
-    can_stand_at(game, player, a, state) == can_stand_at(game, player, b, state)
-  }
-
+// Two strategies that agree wherever one of them leads have the same plays, and win alike.
+pub proof fn only_reached_choices_matter(
+  game: Game,
+  player: Player,
+  a: [u32?],
+  b: [u32?],
+  reached: [u32],
+) {
+  require stays_among(game, player, a, reached), agree_among(game, player, a, b, reached)
   claim every start: Int {
-    wins_from(game, player, a, start) == wins_from(game, player, b, start)
+    if is_among(reached, start) {
+      wins_from(game, player, a, start) == wins_from(game, player, b, start)
+    }
+  }
+
+  prove every play: List<Int> {
+    if play.size > 0 and is_among(reached, play[0]) {
+      is_play(game, player, a, play) == is_play(game, player, b, play)
+        and if is_play(game, player, a, play) {
+          goes_well(game, player, a, play) == goes_well(game, player, b, play)
+        }
+    }
+  } by {
+    play_is_shared(game, player, a, b, reached, play)
+  }
+}
+
+pub proof fn play_is_shared(
+  game: Game,
+  player: Player,
+  a: [u32?],
+  b: [u32?],
+  reached: [u32],
+  play: [Int],
+) {
+  require stays_among(game, player, a, reached), agree_among(game, player, a, b, reached)
+  require play.size > 0, is_among(reached, play[0])
+
+  spec last = play[play.size - 1]
+  claim is_play(game, player, a, play) == is_play(game, player, b, play)
+  claim if is_play(game, player, a, play) {
+    can_stand_at(game, player, a, last) == can_stand_at(game, player, b, last)
+  }
+
+  if is_play(game, player, a, play) or is_play(game, player, b, play) {
+    prove every step in 1..play.size {
+      if is_among(reached, play[step - 1]) {
+        allows(game, player, a, play[step - 1], play[step])
+          and allows(game, player, b, play[step - 1], play[step])
+          and is_among(reached, play[step])
+      }
+    }
+
+    prove every step in 0..play.size { is_among(reached, play[step]) }
   }
 }

@@ -118,6 +118,8 @@ and no play closes a loop that would lose if it were repeated (src/plays.stet).
   finishes and never panics. This is proved of the algorithms, and nothing is checked as it runs.
 - `winner`, `region` and `winning_move` give back that answer, in your own states, and never panic.
   `winning_move` gives a move just where the state's owner can force a win and play goes on.
+- `check_strategy` asks your strategy only about a state that the player owns, that a play from the
+  region gets to, and where the play isn't over. It never asks twice about one state in a check.
 - No state can be won by both players, whatever their strategies.
 - For reachability and safety, `solve` works out at most three attractors, and each searches back from
   a state at most once. That this adds up to linear time is only tested.
@@ -139,7 +141,8 @@ would panic rather than give a wrong one. So it's proved that whenever these cal
 - That the checker always gives a verdict, and doesn't panic. It's compared with a model that plays
   games out, on thousands of random games for each goal, and it accepts and beats strategies in games
   of a million states.
-- That building an arena or a goal doesn't panic, and how often your functions are called.
+- That building an arena or a goal doesn't panic, and how often your other functions are called.
+- That nothing is asked before an unknown state is refused, and which defeat is shown if there are several.
 - The running times, and memory. test/growth.stet fails if solving and checking a reachability or
   safety game that's 64 times as large takes over 512 times as long.
 
@@ -150,5 +153,9 @@ would panic rather than give a wrong one. So it's proved that whenever these cal
   calls that turn states into numbers and back are proved for `Int` and `(Text, F64)`, and for the
   records in examples/. `explore` is proved for `Int` and those records, and the laws in terms of your
   own functions for `Int`. Other types run the same code, but have no proof here.
-- They suppose that your functions have no effects, and return the same answer each time.
+- They suppose that your functions have no effects, and return the same answer each time. They treat a
+  strategy as having an answer, if only none, for every state. One that would panic where it isn't
+  asked is only tested.
+- What's proved about asking covers the calls of `ask` in src/asking.stet. That the strategy is called
+  in no other way is only tested.
 - They assume the claims of std and of the graph library, and that memory doesn't run out.

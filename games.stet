@@ -201,8 +201,17 @@ pub fn Game.check_strategy(self, player: Player, region: [S], strategy: fn(S) ->
   claim if fails :unknown_state(state) { not @states.has(state) }
   claim never fails :no_winner(_)
 
+  // The strategy is only asked where it has to move, and never twice about one state.
+  claim before asking.ask(number, known, _) {
+    plays.has_to_move(@numbered, player, known, @numbers_of(region), number)
+      and asking.were_answered(known)
+  } except [strategy]
+
+  claim before asking.ask(number, _, _) { asking.ask(number) never called } except [strategy]
+
   starts =
     region.map(state => Int(number_of(@states, state) else fail Rejection<S>.unknown_state(state)))
+  prove starts == @numbers_of(region)
   asking.Answers { reached, choices } = asking.follow(@numbered, player, starts, number => {
     u32(try number_of(@states, try strategy(@states[number])))
   })

@@ -12,6 +12,15 @@ pub data Answers {
 }
 
 pub fn follow(game: Game, player: Player, starts: [Int], strategy: fn(Size) -> u32?) -> Answers {
+  proved require every start in starts { plays.is_state(game, start) }
+
+  // The strategy is only asked where it has to move, and never twice about one state.
+  claim before ask(state, known, _) {
+    plays.has_to_move(game, player, known, starts, state) and were_answered(known)
+  } except [strategy]
+
+  claim before ask(state, _, _) { ask(state) never called } except [strategy]
+
   // No answer that a play needs is left out or changed.
   claim result.choices.size == game.state_count()
   claim every start in starts { plays.is_among(result.reached, start) }
@@ -23,18 +32,27 @@ pub fn follow(game: Game, player: Player, starts: [Int], strategy: fn(Size) -> u
 
   var choices = List<u32?>.filled(game.state_count(), none)
   var is_reached = List.filled(game.state_count(), false), reached = List<u32>()
-  for at, start in starts {
-    invariant is_reached.size == game.state_count() and are_marked(reached, is_reached)
-    invariant every earlier in starts[..at] { is_reached.get(earlier) == true }
-
-    reach(u32(start), edit is_reached, edit reached)
-  }
+  prove are_marked(reached, is_reached) by { unfold are_marked(reached, is_reached) }
+  reach_all(starts.map(start => u32(start)), edit is_reached, edit reached)
+  prove every state in reached { starts.has(state) and state < game.state_count() }
+  proof plays.starts_are_reached(game, player, choices, starts)
 
   var done = 0
   while done < reached.size {
     invariant 0 <= done <= reached.size, choices.size == game.state_count()
-    invariant is_reached.size == game.state_count() and are_marked(reached, is_reached)
-    invariant every start in starts { is_reached.get(start) == true }
+    invariant are_marked(reached, is_reached), are_distinct(reached)
+    invariant every state in reached { state < game.state_count() }
+    invariant every start in starts { plays.is_among(reached, start) }
+    invariant every state in reached { plays.is_reached(game, player, choices, starts, state) }
+    invariant every state in 0..choices.size {
+      choices[state] is none or any at in 0..done { reached[at] == state }
+    }
+
+    invariant were_answered(choices)
+    invariant every ask(asked, _, _) returned _ {
+      any at in 0..done { reached[at] == asked }
+    }
+
     invariant every at in 0..done {
       if plays.is_turn_of(game, player, reached[at]) {
         choices[reached[at]] == strategy(reached[at])
@@ -43,59 +61,69 @@ pub fn follow(game: Game, player: Player, starts: [Int], strategy: fn(Size) -> u
 
     invariant every at in 0..done {
       every to: Int {
-        if plays.allows(game, player, choices, reached[at], to) { is_reached.get(to) == true }
+        if plays.allows(game, player, choices, reached[at], to) { plays.is_among(reached, to) }
       }
     }
 
     state = reached[done]
     done += 1
-    if game.winner_at(state) is not none { continue }
-
-    moves = game.arena.moves.successors(state)
-    if game.arena.owners[state] != player {
-      reach_all(moves, edit is_reached, edit reached)
-    } else {
-      choices[state] = strategy(state)
-      if choices[state] is some(choice) and moves.has(choice) {
-        reach(choice, edit is_reached, edit reached)
-      }
+    if is_turn_of(game, player, state) {
+      proof plays.more_choices_reach_more(game, player, choices, starts, state)
+      choices[state] = ask(state, proof_only(choices), strategy)
     }
+
+    proof plays.next_states_are_reached(game, player, choices, starts, state)
+    reach_all(allowed_moves(game, player, choices, state), edit is_reached, edit reached)
   }
 
   Answers { reached, choices }
 }
 
-// `reached` lists just the states that are marked, each once.
-spec fn are_marked(reached: [u32], is_reached: [Bool]) -> Bool {
-  (every state in reached { is_reached.get(state) == true })
-    and (every state in 0..is_reached.size {
-      if is_reached[state] { plays.is_among(reached, state) }
-    })
-    and every later in 0..reached.size {
-      every earlier in 0..later { reached[earlier] != reached[later] }
-    }
+// The strategy is always called through this, so that claims can name its calls. `_known` gives
+// them its answers so far.
+fn ask(state: Size, _known: ProofOnly<List<u32?>>, strategy: fn(Size) -> u32?) -> u32? {
+  strategy(state)
 }
 
-fn reach(state: u32, edit is_reached: [Bool], edit reached: List<u32>) {
-  proved require are_marked(reached, is_reached)
-  claim are_marked(reached, is_reached)
-
-  if not is_reached[state] {
-    is_reached[state] = true
-    reached.push(state)
+// Each of these moves is one that the strategy has already given.
+pub spec fn were_answered(choices: [u32?]) -> Bool {
+  every state in 0..choices.size {
+    choices[state] is none
+      or any ask(asked, _, _) returned answer { asked == state and answer == choices[state] }
   }
 }
 
+fn is_turn_of(game: Game, player: Player, state: Size) -> Bool {
+  claim result == plays.is_turn_of(game, player, state)
+
+  game.arena.owners[state] == player and game.winner_at(state) is none
+}
+
+// Where play can go from a state. That's nowhere if it's over, or the player has no legal choice.
+fn allowed_moves(game: Game, player: Player, choices: [u32?], from: Size) -> [u32] {
+  claim every to in result { plays.allows(game, player, choices, from, to) }
+  claim every to: Int {
+    if plays.allows(game, player, choices, from, to) { plays.is_among(result, to) }
+  }
+
+  moves = game.arena.moves.successors(from)
+  if game.winner_at(from) is not none { return moves[..0] }
+  if game.arena.owners[from] != player { return moves }
+
+  if choices[from] is some(choice) and moves.find(choice) is some(at) {
+    moves[at..at + 1]
+  } else {
+    moves[..0]
+  }
+}
+
+// Marks the states, and adds those that are new to the end of `reached`.
 fn reach_all(states: [u32], edit is_reached: [Bool], edit reached: List<u32>) {
   proved require are_marked(reached, is_reached)
-  claim are_marked(reached, is_reached)
+  claim are_marked(reached, is_reached) and are_distinct(reached)
   claim reached.size >= (old reached).size
     and every at, state in old reached { reached[at] == state }
-  claim every state in states { is_reached.get(state) == true }
-  claim every state in 0..is_reached.size {
-    if (old is_reached)[state] { is_reached[state] }
-  }
-
+  claim every state in states { plays.is_among(reached, state) }
   claim every at in (old reached).size..reached.size { states.has(reached[at]) }
 
   for done, state in states {
@@ -103,12 +131,28 @@ fn reach_all(states: [u32], edit is_reached: [Bool], edit reached: List<u32>) {
     invariant reached.size >= (old reached).size
       and every at, other in old reached { reached[at] == other }
     invariant every other in states[..done] { is_reached.get(other) == true }
-    invariant every other in 0..is_reached.size {
-      if (old is_reached)[other] { is_reached[other] }
-    }
-
     invariant every at in (old reached).size..reached.size { states.has(reached[at]) }
 
-    reach(state, edit is_reached, edit reached)
+    if not is_reached[state] {
+      is_reached[state] = true
+      reached.push(state)
+    }
+  }
+}
+
+// `reached` lists just the states that are marked, each once.
+spec fn are_marked(reached: [u32], is_reached: [Bool]) -> Bool {
+  opaque
+
+  are_distinct(reached)
+    and (every state in reached { is_reached.get(state) == true })
+    and every state in 0..is_reached.size {
+      if is_reached[state] { plays.is_among(reached, state) }
+    }
+}
+
+spec fn are_distinct(states: [u32]) -> Bool {
+  every later in 0..states.size {
+    every earlier in 0..later { states[earlier] != states[later] }
   }
 }

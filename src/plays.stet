@@ -64,6 +64,45 @@ pub spec fn allows(game: Game, player: Player, choices: [u32?], from: Int, to: I
       or (choices.get(from) is some(some(choice)) and choice == to))
 }
 
+// A player who follows `choices` from one of the starts may find that they have to move here.
+pub spec fn has_to_move(
+  game: Game,
+  player: Player,
+  choices: [u32?],
+  starts: [Int],
+  state: Int,
+) -> Bool {
+  is_turn_of(game, player, state) and is_reached(game, player, choices, starts, state)
+}
+
+pub spec fn is_reached(
+  game: Game,
+  player: Player,
+  choices: [u32?],
+  starts: [Int],
+  state: Int,
+) -> Bool {
+  opaque
+
+  any route: Route {
+    is_play_to(game, player, choices, starts, route.states, state)
+  }
+}
+
+// A list in a spec type has no limit on its size, so a play can always go one move further.
+spec data Route { states: List<Int> }
+
+spec fn is_play_to(
+  game: Game,
+  player: Player,
+  choices: [u32?],
+  starts: [Int],
+  play: [Int],
+  state: Int,
+) -> Bool {
+  is_play(game, player, choices, play) and starts.has(play[0]) and play[play.size - 1] == state
+}
+
 // The player owns the state, and play goes on from it.
 pub spec fn is_turn_of(game: Game, player: Player, state: Int) -> Bool {
   game.arena.owners.get(state) == player and not is_over(game, state)

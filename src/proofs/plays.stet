@@ -65,3 +65,70 @@ pub proof fn play_is_shared(
     prove every step in 0..play.size { is_among(reached, play[step]) }
   }
 }
+
+proof fn route_reaches(
+  game: Game,
+  player: Player,
+  choices: [u32?],
+  starts: [Int],
+  route: Route,
+  last: Int,
+) {
+  require is_play_to(game, player, choices, starts, route.states, last)
+  claim is_reached(game, player, choices, starts, last)
+}
+
+pub proof fn starts_are_reached(game: Game, player: Player, choices: [u32?], starts: [Int]) {
+  claim every start in starts {
+    if is_state(game, start) { is_reached(game, player, choices, starts, start) }
+  } by {
+    route_reaches(game, player, choices, starts, Route { states: [start] }, start)
+  }
+}
+
+pub proof fn next_states_are_reached(
+  game: Game,
+  player: Player,
+  choices: [u32?],
+  starts: [Int],
+  from: Int,
+) {
+  require is_reached(game, player, choices, starts, from)
+  claim every to: Int {
+    if allows(game, player, choices, from, to) { is_reached(game, player, choices, starts, to) }
+  } by {
+    prove every route: Route {
+      if is_play_to(game, player, choices, starts, route.states, from) {
+        is_reached(game, player, choices, starts, to)
+      }
+    } by {
+      route_reaches(game, player, choices, starts, Route { states: route.states + [to] }, to)
+    }
+  }
+}
+
+// Filling in a missing choice takes no play away.
+pub proof fn more_choices_reach_more(
+  game: Game,
+  player: Player,
+  fewer: [u32?],
+  starts: [Int],
+  at: Int,
+) {
+  require 0 <= at < fewer.size, fewer[at] is none
+  claim every choice: u32? {
+    every state: Int {
+      if is_reached(game, player, fewer, starts, state) {
+        is_reached(game, player, fewer.with_item_at(at, choice), starts, state)
+      }
+    }
+  } by {
+    prove every route: Route {
+      if is_play_to(game, player, fewer, starts, route.states, state) {
+        is_reached(game, player, fewer.with_item_at(at, choice), starts, state)
+      }
+    } by {
+      route_reaches(game, player, fewer.with_item_at(at, choice), starts, route, state)
+    }
+  }
+}

@@ -153,9 +153,9 @@ would panic rather than give a wrong one. So it's proved that whenever these cal
   calls that turn states into numbers and back are proved for `Int` and `(Text, F64)`, and for the
   records in examples/. `explore` is proved for `Int` and those records, and the laws in terms of your
   own functions for `Int`. Other types run the same code, but have no proof here.
-- They suppose that your functions have no effects, and return the same answer each time. They treat a
-  strategy as having an answer, if only none, for every state. One that would panic where it isn't
-  asked is only tested.
+- They suppose that your functions have no effects, and return the same answer each time. Those about
+  verdicts treat a strategy as having an answer, if only none, for every state. So the verdict on one
+  that would panic where it isn't asked is only tested.
 - What's proved about asking covers the calls of `ask` in src/asking.stet. That the strategy is called
   in no other way is only tested.
 - They assume the claims of std and of the graph library, and that memory doesn't run out.

@@ -27,7 +27,9 @@ pub fn follow(game: Game, player: Player, starts: [Int], strategy: fn(Size) -> u
   claim plays.stays_among(game, player, result.choices, result.reached)
   claim every state in result.reached {
     state < game.state_count()
-      and if plays.is_turn_of(game, player, state) { result.choices[state] == strategy(state) }
+      and if plays.is_turn_of(game, player, state) {
+        is_answer(strategy, state, result.choices[state])
+      }
   }
 
   var choices = List<u32?>.filled(game.state_count(), none)
@@ -55,7 +57,7 @@ pub fn follow(game: Game, player: Player, starts: [Int], strategy: fn(Size) -> u
 
     invariant every at in 0..done {
       if plays.is_turn_of(game, player, reached[at]) {
-        choices[reached[at]] == strategy(reached[at])
+        is_answer(strategy, reached[at], choices[reached[at]])
       }
     }
 
@@ -82,7 +84,15 @@ pub fn follow(game: Game, player: Player, starts: [Int], strategy: fn(Size) -> u
 // The strategy is always called through this, so that claims can name its calls. `_known` gives
 // them its answers so far.
 fn ask(state: Size, _known: ProofOnly<List<u32?>>, strategy: fn(Size) -> u32?) -> u32? {
-  strategy(state)
+  answer_of(strategy, state)
+}
+
+// A claim can say that a named function returns, but not that a parameter does.
+fn answer_of(strategy: fn(Size) -> u32?, state: Size) -> u32? { strategy(state) }
+
+// The strategy gives this answer here, and doesn't panic, though it may at other states.
+spec fn is_answer(strategy: fn(Size) -> u32?, state: Size, answer: u32?) -> Bool {
+  answer_of(strategy, state) returns _ and answer_of(strategy, state) == answer
 }
 
 // Each of these moves is one that the strategy has already given.

@@ -54,9 +54,8 @@ fn search(
   })
 
   for state in reached {
-    winner = game.winner_at(state)
-    if allowed.successors(state).is_empty() and winner != player {
-      ending: Ending = if winner is none { :no_legal_move } else { :lost }
+    if allowed.successors(state).is_empty() and game.winner_at(state) != player {
+      ending: Ending = if game.winner_at(state) is none { :no_legal_move } else { :lost }
       return Defeat { play: path_to(state, starts, allowed), ending }
     }
   }

@@ -1,11 +1,12 @@
 // Solves two-player games on a finite graph of states.
 //
 // A token sits on a state, whose owner chooses the next move. A player who has to move and can't
-// loses, unless the goal has already ended the play at that state.
+// loses, unless the goal has already ended the play at that state. The calls for games that can be
+// drawn are in src/draws.stet.
 
 pub module
 
-part src/meaning, src/proofs/games
+part src/draws, src/meaning, src/proofs/games
 
 import graph { Graph }
 import ./src/asking
@@ -13,6 +14,7 @@ import ./src/checker
 import ./src/defeats
 import ./src/numbered
 import ./src/plays
+import ./src/retrograde
 import ./src/solver
 
 // Either `:hero`, who has the goal, or `:rival`, who wins by denying it.

@@ -18,14 +18,22 @@ pub data Arena { owners: List<Player>, moves: Graph }
     moves.targets.all(target => target < owners.size),
     every state in 0..owners.size { moves.first_edge(state) <= moves.first_edge(state + 1) }
 
+pub type GameResult = won_by(Player) | drawn
+
 // Each list has an item for each state.
-pub type Goal = reach(List<Bool>) | stay_safe(List<Bool>) | parity(List<Int>)
+pub type Goal =
+  | reach(List<Bool>)
+  | stay_safe(List<Bool>)
+  | parity(List<Int>)
+  // A result ends the play. Draws, including endless plays, count as wins for this player.
+  | results(List<GameResult?>, Player)
 
 pub fn Goal.state_count(self) -> Size {
   match self {
     :reach(is_target) => is_target.size
     :stay_safe(is_safe) => is_safe.size
     :parity(priorities) => priorities.size
+    :results(results, _) => results.size
   }
 }
 
@@ -42,13 +50,15 @@ pub fn Game.winner_at(self, state: Size) -> Player? {
   match @goal {
     :reach(is_target) if is_target[state] => :hero
     :stay_safe(is_safe) if not is_safe[state] => :rival
+    :results(results, _) if results[state] is some(:won_by(winner)) => winner
+    :results(results, draw_winner) if results[state] is some(:drawn) => draw_winner
     _ if @arena.moves.successors(state).is_empty() => @arena.owners[state].opponent()
     _ => none
   }
 }
 
 // An endless play is won by the player whom its highest recurring priority favors. That covers the
-// other two goals too, by giving all their states the same priority.
+// other goals too, by giving all their states the same priority.
 pub fn Game.priority(self, state: Size) -> Int {
   require state < @state_count()
 
@@ -56,6 +66,7 @@ pub fn Game.priority(self, state: Size) -> Int {
     :reach(_) => 1
     :stay_safe(_) => 0
     :parity(priorities) => priorities[state]
+    :results(_, draw_winner) => if draw_winner == :hero { 0 } else { 1 }
   }
 }
 
@@ -66,3 +77,30 @@ pub fn favored_by(priority: Int) -> Player {
 // A state has a choice if its owner is its winner, and play goes on from it. So one list holds both
 // players' strategies.
 pub data Solution { winners: List<Player>, choices: List<u32?> } where winners.size == choices.size
+
+// A game in which a result ends the play, and an endless play is a draw.
+pub data DrawGame { arena: Frozen<Arena>, results: List<GameResult?> }
+  where results.size == arena.owners.size
+
+pub fn DrawGame.state_count(self) -> Size { @arena.owners.size }
+
+// The game that has the same plays, but in which `player` wins the drawn ones.
+pub fn DrawGame.giving_draws_to(self, player: Player) -> Game {
+  Game { arena: @arena, goal: :results(@results, player) }
+}
+
+// Returns the result of a play that ends at this state, or none if play goes on from it.
+pub fn DrawGame.result_at(self, state: Size) -> GameResult? {
+  require state < @state_count()
+
+  if @results[state] is none and @arena.moves.successors(state).is_empty() {
+    return :won_by(@arena.owners[state].opponent())
+  }
+
+  @results[state]
+}
+
+// A win has its winner and its distance.
+pub type Outcome = win(Player, Size) | draw
+
+pub data DrawSolution { outcomes: List<Outcome> }

@@ -145,14 +145,19 @@ pub spec fn moves_from(game: Game, from: Int) -> [u32] {
   }
 }
 
-// Play ends at a target, an unsafe state or a dead end.
+// Play ends at a target, an unsafe state, a result or a dead end.
 pub spec fn is_over(game: Game, state: Int) -> Bool {
   is_target(game, state)
     or is_unsafe(game, state)
+    or (game.goal is :results(results, _) and results.get(state) is some(some(_)))
     or (is_state(game, state) and game.arena.moves.successors(state).size == 0)
 }
 
 spec fn hero_wins_at(game: Game, state: Int) -> Bool {
+  if game.goal is :results(results, draw_winner) and results.get(state) is some(some(given)) {
+    return given == :won_by(:hero) or (given == :drawn and draw_winner == :hero)
+  }
+
   is_target(game, state) or (not is_unsafe(game, state) and game.arena.owners.get(state) == :rival)
 }
 
@@ -169,6 +174,7 @@ pub spec fn hero_wins_loop(game: Game, states: [Int]) -> Bool {
   match game.goal {
     :reach(_) => false
     :stay_safe(_) => true
+    :results(_, draw_winner) => draw_winner == :hero
     :parity(priorities) => any top in states {
       priorities.get(top) is some(highest) and highest % 2 == 0 and every state in states {
         priorities.get(state) is some(priority) and priority <= highest

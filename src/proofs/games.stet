@@ -120,6 +120,7 @@ spec fn Game.goal_stops_at(self, state: S) -> Bool {
     :reach(targets) => targets[number]
     :stay_safe(safe) => not safe[number]
     :parity(_) => false
+    :results(results, _) => results[number] is not none
   }
 }
 

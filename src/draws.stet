@@ -22,7 +22,7 @@ pub type DrawGame<S: Ordered + Copy + Owned> {
 }
   claim is_increasing(@states), @states.size == @numbered.state_count()
 
-// Finds each state's outcome.
+// Finds each state's outcome, and a best move wherever play goes on.
 pub fn DrawGame.solve(self) -> DrawSolution<S> {
   DrawSolution { states: @states, numbered: retrograde.solve(@numbered) }
 }
@@ -35,6 +35,13 @@ pub type DrawSolution<S: Ordered + Copy + Owned> {
 // It's none only if the state isn't in the arena.
 pub fn DrawSolution.outcome(self, state: S) -> Outcome? {
   @numbered.outcomes[try number_of(@states, state)]
+}
+
+// Where a state's owner should move: to their quickest win, or else a draw, or else their slowest
+// loss. A tie goes to the move that was listed first. It's none if the play ends at this state, or
+// if the state isn't in the arena.
+pub fn DrawSolution.best_move(self, state: S) -> S? {
+  @states[try @numbered.choices[try number_of(@states, state)]]
 }
 
 // The states from which a player can force a win, in increasing order.

@@ -103,4 +103,6 @@ pub fn DrawGame.result_at(self, state: Size) -> GameResult? {
 // A win has its winner and its distance.
 pub type Outcome = win(Player, Size) | draw
 
-pub data DrawSolution { outcomes: List<Outcome> }
+// A state has a choice if play goes on from it, whoever wins.
+pub data DrawSolution { outcomes: List<Outcome>, choices: List<u32?> }
+  where outcomes.size == choices.size

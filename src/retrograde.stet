@@ -10,7 +10,21 @@ pub fn solve(game: DrawGame) -> DrawSolution {
   rivals = distances_to_win(game, predecessors, :rival)
 
   outcomes = List.filled_by(game.state_count(), state => outcome_of(heros[state], rivals[state]))
-  DrawSolution { outcomes }
+  choices = List.filled_by(game.state_count(), state => best_move(game, outcomes, state))
+  DrawSolution { outcomes, choices }
+}
+
+// A best move is one that keeps the state's outcome, and brings a win one move nearer.
+fn best_move(game: DrawGame, outcomes: [Outcome], state: Size) -> u32? {
+  if game.result_at(state) is not none { return none }
+
+  wanted: Outcome = match outcomes[state] {
+    :win(winner, distance) => :win(winner, distance - 1)
+    :draw => :draw
+  }
+
+  moves = game.arena.moves.successors(state)
+  moves[moves.find_where(to => outcomes[to] == wanted) else panic("an outcome comes from a move")]
 }
 
 fn outcome_of(heros: u32?, rivals: u32?) -> Outcome {

@@ -4,7 +4,10 @@ import ./draw_model { DrawModel, State }
 
 fn expect_solved(model: DrawModel) {
   (solution, outcomes) = (model.game().solve(), model.outcomes())
-  for state, outcome in outcomes { expect solution.outcome(state) == outcome }
+  for state, outcome in outcomes {
+    expect solution.outcome(state) == outcome
+    expect solution.best_move(state) == model.best_moves(outcomes, state).first()
+  }
 
   expect solution.draws() == model.numbers().filter(state => outcomes[state] == :draw)
   for player in Player.all {
@@ -28,6 +31,18 @@ test "each state is a win at some distance, or a draw" {
 
   expect [2, 6, 7].all(state => solution.outcome(state) == :draw)
   expect solution.outcome(10) is none
+}
+
+test "the owner has a best move wherever play goes on, even when losing" {
+  solution = DrawModel.sample().game().solve()
+  expect [3, 4, 5, 6, 7, 8, 9].map(state => solution.best_move(state)) == [0, 5, 0, 7, 6, 1, 8]
+  expect [0, 1, 2, 10].all(state => solution.best_move(state) is none)
+}
+
+test "a tie goes to the move that was listed first" {
+  var model = DrawModel.sample()
+  model.states[6].moves = [1, 2, 7]
+  expect model.game().solve().best_move(6) == 2
 }
 
 test "a dead end is lost by its owner only if it has no result" {

@@ -27,6 +27,93 @@ pub fn DrawGame.solve(self) -> DrawSolution<S> {
   DrawSolution { states: @states, numbered: retrograde.solve(@numbered) }
 }
 
+// What a strategy is said to do against any opponent.
+pub type Claim = wins | never_loses
+
+// Checks that a claim holds from each state of a region. Play may leave the region. `strategy` is
+// only called where a play from the region needs its move, and at most once for each state.
+pub fn DrawGame.check_strategy(
+  self,
+  player: Player,
+  claimed: Claim,
+  region: [S],
+  strategy: fn(S) -> S?,
+) fails ClaimRejection<S> {
+  @without_draws(player, claimed).check_strategy(player, region, strategy) catch rejection {
+    match rejection {
+      :beaten(defeat) => {
+        ending = @ending_of(defeat)
+        fail :broken(Counterexample { player, play: defeat.play, ending })
+      }
+      :unknown_state(state) => fail :unknown_state(state)
+      :no_winner(_) => panic("only a solution can lack a winner")
+    }
+  }
+}
+
+// The game in which the player wins just those plays that keep their claim.
+fn DrawGame.without_draws(self, player: Player, claimed: Claim) -> Game<S> {
+  draw_winner = match claimed {
+    :wins => player.opponent()
+    :never_loses => player
+  }
+
+  Game { states: @states, numbered: @numbered.giving_draws_to(draw_winner) }
+}
+
+// A play that's lost in the game without draws may only be drawn in this one.
+fn DrawGame.ending_of(self, defeat: Defeat<S>) -> DrawEnding {
+  match defeat.ending {
+    :lost => {
+      last = number_of(@states, defeat.play[defeat.play.size - 1])
+        else panic("a play stays in the arena")
+      if @numbered.results[last] == :drawn { :drawn } else { :lost }
+    }
+    :no_legal_move => :no_legal_move
+    :loops_from(at) => :loops_from(at)
+  }
+}
+
+pub type ClaimRejection<S> =
+  | broken(Counterexample<S>)
+  // The region has a state that isn't in the arena.
+  | unknown_state(S)
+
+ClaimRejection<S: Shown> is Shown {
+  fn text(self) -> Text {
+    match self {
+      :broken(counterexample) => "{counterexample}"
+      :unknown_state(state) => "{state} isn't one of the game's states"
+    }
+  }
+}
+
+// A play that breaks a claim. It begins in the region, and the player follows their strategy.
+pub data Counterexample<S> { player: Player, play: List<S>, ending: DrawEnding }
+
+Counterexample<S: Shown> is Shown {
+  fn text(self) -> Text {
+    match @ending {
+      :lost => "the {@player} loses the play {@play}"
+      :no_legal_move => "the {@player}'s strategy has no legal move after {@play}"
+      :drawn => "the {@player} only draws the play {@play}"
+      :loops_from(at) =>
+        "the {@player} only draws the play {@play}, which repeats {@play[at..]} forever"
+    }
+  }
+}
+
+// How a play breaks a claim at its last state. This is a type of its own, since a new case of
+// `Ending` would break the programs that match on that.
+pub type DrawEnding =
+  | lost
+  // The player has to move, and the strategy gives no move, or one that isn't allowed.
+  | no_legal_move
+  // The state's result is a draw. This only breaks a claim to win.
+  | drawn
+  // The opponent can repeat `play[at..]` forever. This only breaks a claim to win.
+  | loops_from(Size)
+
 pub type DrawSolution<S: Ordered + Copy + Owned> {
   states: Frozen<List<S>>,
   numbered: numbered.DrawSolution,

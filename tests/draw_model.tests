@@ -1,9 +1,9 @@
 // A slow model of small games with draws, which decides by minimax. It's written from the rules,
-// and uses nothing of the package's but its names for players, results and outcomes.
+// and uses nothing of the package's but its names for players, results, outcomes and claims.
 
-import games { Arena, DrawGame, GameResult, Outcome, Player }
+import games { Arena, Claim, DrawGame, GameResult, Outcome, Player }
 import random
-import ./model { other }
+import ./model { Choices, other }
 
 pub data State { owner: Player, moves: List<Int>, given: GameResult? = none }
 
@@ -92,5 +92,33 @@ fn score(player: Player, outcome: Outcome) -> (Int, Int) {
   match outcome {
     :win(winner, distance) => if winner == player { (1, -distance) } else { (-1, distance) }
     :draw => (0, 0)
+  }
+}
+
+// Every play that continues this one while the player follows the strategy. Each goes on until it
+// ends, comes back to a state, or gets no legal move from the strategy.
+pub fn DrawModel.plays_after(
+  self,
+  play: List<Int>,
+  player: Player,
+  strategy: Choices,
+) -> List<List<Int>> {
+  state = play[play.size - 1]
+  State { owner, moves, .. } = @states[state]
+  played = moves.filter(next => owner != player or strategy[state] == next)
+  if @ending(state) is not none or play[..play.size - 1].has(state) or played.is_empty() {
+    return [play]
+  }
+
+  played.flat_map(next => @plays_after(play + [next], player, strategy))
+}
+
+// Whether one of those plays breaks a claim.
+pub fn DrawModel.breaks(self, play: [Int], player: Player, claimed: Claim) -> Bool {
+  state = play[play.size - 1]
+  match @ending(state) {
+    some(:won_by(winner)) => winner != player
+    some(:drawn) => claimed == :wins
+    none => claimed == :wins or not play[..play.size - 1].has(state)
   }
 }

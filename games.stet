@@ -10,6 +10,7 @@ part src/draws, src/meaning, src/proofs/games
 
 import graph { Graph }
 import ./src/asking
+import ./src/audit
 import ./src/checker
 import ./src/defeats
 import ./src/numbered

@@ -114,6 +114,43 @@ pub type DrawEnding =
   // The opponent can repeat `play[at..]` forever. This only breaks a claim to win.
   | loops_from(Size)
 
+// Checks that a solution is for the same states, and that every outcome, distance and move is
+// right. Any of several tied moves will do.
+pub fn DrawGame.check(self, solution: DrawSolution<S>) fails SolutionError<S> {
+  check_same_states(@states, solution.states)
+  if audit.find_wrong_state(@numbered, solution.numbered) is some(number) {
+    fail :wrong_state(@states[number])
+  }
+}
+
+// Both lists are in order, so where they first differ, the lesser state isn't in the other list.
+fn check_same_states<S: Ordered + Copy + Owned>(wanted: [S], found: [S]) fails SolutionError<S> {
+  for at, state in wanted {
+    if at == found.size or state < found[at] { fail :missing_state(state) }
+    if found[at] < state { fail :extra_state(found[at]) }
+  }
+
+  if found.size > wanted.size { fail :extra_state(found[wanted.size]) }
+}
+
+pub type SolutionError<S> =
+  // The game has this state, and the solution doesn't.
+  | missing_state(S)
+  // The solution has this state, and the game doesn't.
+  | extra_state(S)
+  // The state's outcome, distance or move isn't right for this game.
+  | wrong_state(S)
+
+SolutionError<S: Shown> is Shown {
+  fn text(self) -> Text {
+    match self {
+      :missing_state(state) => "the solution has no outcome for {state}"
+      :extra_state(state) => "{state} isn't one of the game's states"
+      :wrong_state(state) => "the solution has the wrong outcome, distance or move for {state}"
+    }
+  }
+}
+
 pub type DrawSolution<S: Ordered + Copy + Owned> {
   states: Frozen<List<S>>,
   numbered: numbered.DrawSolution,

@@ -1,7 +1,8 @@
-// Times reachability and safety at two sizes, and fails if the time grows much faster than the
-// game. It compares a machine with itself, so it doesn't depend on how fast that is.
+// Times reachability, safety and games with draws at two sizes, and fails if the time grows much
+// faster than the game. It compares a machine with itself, so it doesn't depend on how fast that
+// is.
 
-import games { Arena, Game, Player }
+import games { Arena, DrawGame, Game, Player }
 
 const small = 4000
 const growth = 64
@@ -20,7 +21,7 @@ type Shape =
   // The only loop has every state.
   | ring
 
-type Goal = reachability | safety
+type Goal = reachability | safety | draws
 
 fn moves(shape: Shape, size: Size, state: Int) -> List<Int> {
   match shape {
@@ -31,19 +32,17 @@ fn moves(shape: Shape, size: Size, state: Int) -> List<Int> {
   }
 }
 
-// The hub's owner is the rival. No play ends in a ring.
-fn game_of(shape: Shape, goal: Goal, size: Size) -> Game<Int> {
-  arena = Arena<Int>.new(
+// The hub's owner is the rival.
+fn arena_of(shape: Shape, size: Size) -> Arena<Int> {
+  Arena<Int>.new(
     List.filled_by(size, n => n),
     state => if state % 2 == 0 { :hero } else { :rival },
     state => moves(shape, size, state),
   )
-
-  match goal {
-    :reachability => arena.reachability(state => state == 0 and shape != :ring)
-    :safety => arena.safety(state => state != 0 or shape == :ring)
-  }
 }
+
+// No play ends in a ring.
+fn is_ending(shape: Shape, state: Int) -> Bool { state == 0 and shape != :ring }
 
 // Solves a game, has the solution accepted, and has the loser of its last state beaten.
 fn exercise(game: Game<Int>, last: Int) {
@@ -55,13 +54,42 @@ fn exercise(game: Game<Int>, last: Int) {
   panic("a state's loser is beaten")
 }
 
+// The same for a game with draws, in which the rival never wins.
+fn exercise_draws(game: DrawGame<Int>, last: Int) {
+  solution = game.solve()
+  game.check(solution)
+  game.check_strategy(:hero, :never_loses, [last], at => solution.best_move(at))
+  game.check_strategy(:rival, :wins, [last], at => solution.best_move(at)) catch :broken(_) {
+    return
+  }
+
+  panic("the rival's claim to win is broken")
+}
+
+fn time_of(shape: Shape, goal: Goal, size: Size) -> Duration {
+  arena = arena_of(shape, size)
+  match goal {
+    :reachability => {
+      game = arena.reachability(state => is_ending(shape, state))
+      best_time(() => exercise(game, size - 1))
+    }
+    :safety => {
+      game = arena.safety(state => not is_ending(shape, state))
+      best_time(() => exercise(game, size - 1))
+    }
+    :draws => {
+      game = arena.with_draws(state => if is_ending(shape, state) { :won_by(:hero) } else { none })
+      best_time(() => exercise_draws(game, size - 1))
+    }
+  }
+}
+
 // The quickest of a few runs, which is the one that was least disturbed.
-fn best_time(shape: Shape, goal: Goal, size: Size) -> Duration {
-  game = game_of(shape, goal, size)
+fn best_time<E>(run: fn() fails E) -> Duration fails E {
   var best = 1h
   for _ in 0..5 {
     began = Clock.monotonic()
-    exercise(game, size - 1)
+    run()
     best = min(best, Clock.monotonic() - began)
   }
 
@@ -71,7 +99,7 @@ fn best_time(shape: Shape, goal: Goal, size: Size) -> Duration {
 fn main() {
   for shape in Shape.all {
     for goal in Goal.all {
-      (short, long) = (best_time(shape, goal, small), best_time(shape, goal, small * growth))
+      (short, long) = (time_of(shape, goal, small), time_of(shape, goal, small * growth))
       Console.print("{shape}, {goal}: {short}, then {long}")
       if long > short * (growth * slack) { panic("the time should grow with the game's size") }
     }

@@ -1,0 +1,65 @@
+// Solves and checks games with draws that have a million states, in shapes that would take hours if
+// a step were quadratic, and would overflow the stack if one recursed.
+
+import games { Arena, DrawGame, DrawSolution, GameResult, Player }
+import random
+
+const million = 1_000_000
+const last = million - 1
+
+fn numbers() -> List<Int> { List.filled_by(million, n => n) }
+
+fn arena_of(moves: fn(Int) -> List<Int>) -> Arena<Int> {
+  Arena<Int>.new(numbers(), state => if state % 2 == 0 { :hero } else { :rival }, moves)
+}
+
+// The checker has to accept the solution, and each claim that its moves should keep.
+fn timed_solve(name: Str, game: DrawGame<Int>) -> DrawSolution<Int> {
+  began = Clock.monotonic()
+  solution = game.solve()
+  solved = Clock.monotonic()
+  game.check(solution)
+  checked = Clock.monotonic()
+  for player in Player.all {
+    game.check_strategy(player, :wins, solution.region(player), at => solution.best_move(at))
+    game.check_strategy(player, :never_loses, solution.draws(), at => solution.best_move(at))
+  }
+
+  (solving, checking, claims) = (solved - began, checked - solved, Clock.monotonic() - checked)
+  Console.print(
+    "{name}: solve {solving.ms()} ms, check {checking.ms()} ms, four claims {claims.ms()} ms"
+  )
+  solution
+}
+
+fn line_and_ring() {
+  line = arena_of(state => if state == last { [] } else { [state + 1] }).with_draws(_ => none)
+  line_solution = timed_solve("line", line)
+  if line_solution.outcome(0) != :win(:hero, 999_999) { panic("the hero wins at the far end") }
+
+  ring = arena_of(state => if state == last { [0] } else { [state + 1] }).with_draws(_ => none)
+  if timed_solve("ring", ring).draws() != numbers() { panic("every state is a draw") }
+
+  ring.check(line_solution) catch :wrong_state(_) { return }
+  panic("the ring rejects the line's solution")
+}
+
+// The rival's last state has a move to every other, and loses them one at a time.
+fn hub() {
+  arena = arena_of(state => if state == last { numbers()[..last] } else { [max(state - 1, 0)] })
+  game = arena.with_draws(state => if state == 0 { :won_by(:hero) } else { none })
+  if timed_solve("hub", game).best_move(last) != last - 1 { panic("the loser delays") }
+}
+
+fn tangle() {
+  var rng = random.new(1)
+  results: List<GameResult> = [:won_by(:hero), :won_by(:rival), :drawn]
+  arena = arena_of(_ => List.filled_by(3, _ => rng.below(million)))
+  _ = timed_solve("random", arena.with_draws(_ => copy results.get(rng.below(20))))
+}
+
+fn main() {
+  line_and_ring()
+  hub()
+  tangle()
+}

@@ -3,10 +3,10 @@
 import games { Arena, DrawGame, DrawSolution, GameResult, Player }
 
 // Squares are numbered from 0 by rows, and each holds 'X', 'O' or `blank`.
-type Board = [u8; 9]
+type Board = List<Char>
 
-const blank: u8 = '.'
-const empty_board: Board = [blank; 9]
+const blank: Char = '.'
+const empty_board: Board = List.filled(9, blank)
 
 const lines = [
   [0, 1, 2],
@@ -23,7 +23,7 @@ fn owner(board: Board) -> Player {
   if board.count(mark => mark != blank) % 2 == 0 { :hero } else { :rival }
 }
 
-fn mark_of(player: Player) -> u8 {
+fn mark_of(player: Player) -> Char {
   if player == :hero { 'X' } else { 'O' }
 }
 
@@ -70,13 +70,13 @@ fn play_as(solution: DrawSolution<Board>, side: Player) {
     squares.push(square)
   }
 
-  Console.print("Playing {Char(mark_of(side))}: {squares}, and {describe(solution, board)}")
+  Console.print("Playing {mark_of(side)}: {squares}, and {describe(solution, board)}")
 }
 
 fn describe(solution: DrawSolution<Board>, board: Board) -> Text {
   match solution.outcome(board) {
-    some(:win(winner, 0)) => "{Char(mark_of(winner))} has won"
-    some(:win(winner, distance)) => "{Char(mark_of(winner))} wins in {distance}"
+    some(:win(winner, 0)) => "{mark_of(winner)} has won"
+    some(:win(winner, distance)) => "{mark_of(winner)} wins in {distance}"
     some(:draw) => "it's a draw"
     none => "that board can't come up"
   }

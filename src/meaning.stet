@@ -30,7 +30,9 @@ spec fn Arena.is_described_by(self, owner: fn(S) -> Player, moves: fn(S) -> List
 
 // No move leads out of the region.
 spec fn is_closed<S: Ordered>(region: [S], moves: fn(S) -> List<S>) -> Bool {
-  every state in region { has_all(region, moves(state)) }
+  every state in region {
+    every target in moves(state) { region.has(target) }
+  }
 }
 
 spec fn Game.is_played_on(self, arena: Arena<S>) -> Bool {

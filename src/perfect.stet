@@ -11,6 +11,12 @@ pub spec fn is_solved(game: DrawGame, solution: DrawSolution) -> Bool {
     and every state, choice in solution.choices { is_best_move(game, state, choice) }
 }
 
+pub spec fn is_wrong_at(game: DrawGame, solution: DrawSolution, state: Int) -> Bool {
+  0 <= state < solution.outcomes.size
+    and not (is_outcome(game, state, solution.outcomes[state])
+      and is_best_move(game, state, solution.choices[state]))
+}
+
 pub spec fn are_outcomes(game: DrawGame, outcomes: [Outcome]) -> Bool {
   outcomes.size == game.arena.owners.size
     and every state, outcome in outcomes { is_outcome(game, state, outcome) }

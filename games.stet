@@ -14,6 +14,7 @@ import ./src/audit
 import ./src/checker
 import ./src/defeats
 import ./src/numbered
+import ./src/perfect
 import ./src/plays
 import ./src/retrograde
 import ./src/solver

@@ -1,6 +1,6 @@
 // Laws about winning. This file is only here for its proofs, and users can't import it.
 
-import ./games { Arena, Player, Solution }
+import ./games { Arena, GameResult, Player, Solution }
 import ./src/numbered { Game }
 import ./src/plays { has_move, is_over, is_play, is_state, wins_from }
 
@@ -159,6 +159,12 @@ pub fn a_solution_is_accepted(game: games.Game<Int>) {
   game.check(game.solve())
 }
 
+pub fn a_solution_with_draws_is_accepted(game: games.DrawGame<Int>) {
+  claim never fails
+
+  game.check(game.solve())
+}
+
 // Generic code is proved only for the types that it's used with, so this uses every call with texts
 // and floats. The examples do the same for records.
 pub fn use_other_types(
@@ -167,6 +173,7 @@ pub fn use_other_types(
   moves: fn((Text, F64)) -> List<(Text, F64)>,
   is_marked: fn((Text, F64)) -> Bool,
   priority: fn((Text, F64)) -> Int,
+  result_of: fn((Text, F64)) -> GameResult?,
   strategy: fn((Text, F64)) -> (Text, F64)?,
 ) {
   arena = Arena(states, owner, moves)
@@ -174,4 +181,10 @@ pub fn use_other_types(
     game.check(game.solve())
     game.check_strategy(:hero, arena.states(), strategy)
   }
+
+  with_draws = arena.with_draws(result_of)
+  solution = with_draws.solve()
+  with_draws.check(solution)
+  with_draws.check_strategy(:hero, :wins, solution.region(:hero), strategy)
+  for state in solution.draws() { _ = (solution.outcome(state), solution.best_move(state)) }
 }

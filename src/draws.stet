@@ -11,6 +11,8 @@ pub type Outcome = numbered.Outcome
 
 // A state's result, if it has one, ends the play. An endless play is a draw.
 pub fn Arena.with_draws(self, result_of: fn(S) -> GameResult?) -> DrawGame<S> {
+  claim result.is_played_on(self) and result.numbered.results == @states.map(result_of)
+
   game = numbered.DrawGame { arena: @numbered, results: @states.map(result_of) }
   DrawGame { states: @states, numbered: game }
 }
@@ -24,6 +26,16 @@ pub type DrawGame<S: Ordered + Copy + Owned> {
 
 // Finds each state's outcome, and a best move wherever play goes on.
 pub fn DrawGame.solve(self) -> DrawSolution<S> {
+  // Every outcome, distance and move is right, and a tie goes to the move that was listed first.
+  claim perfect.is_solved(@numbered, result.numbered) and identical(result.states, @states)
+  claim every number, choice in result.numbered.choices {
+    perfect.is_first_best(@numbered, number, choice)
+  }
+
+  // It always gets to an answer.
+  claim never panics
+  claim terminates
+
   DrawSolution { states: @states, numbered: retrograde.solve(@numbered) }
 }
 
@@ -117,7 +129,23 @@ pub type DrawEnding =
 // Checks that a solution is for the same states, and that every outcome, distance and move is
 // right. Any of several tied moves will do.
 pub fn DrawGame.check(self, solution: DrawSolution<S>) fails SolutionError<S> {
+  claim succeeds
+    == (are_same(@states, solution.states) and perfect.is_solved(@numbered, solution.numbered))
+
+  // The state that's named is really at fault.
+  claim if fails :missing_state(state) { @states.has(state) and not solution.states.has(state) }
+  claim if fails :extra_state(state) { solution.states.has(state) and not @states.has(state) }
+  claim if fails :wrong_state(state) {
+    @states.find(state) is some(number)
+      and perfect.is_wrong_at(@numbered, solution.numbered, number)
+  }
+
+  // It always gives a verdict.
+  claim never panics
+  claim terminates
+
   check_same_states(@states, solution.states)
+  proof states_have_their_numbers(@states)
   if audit.find_wrong_state(@numbered, solution.numbered) is some(number) {
     fail :wrong_state(@states[number])
   }
@@ -125,7 +153,15 @@ pub fn DrawGame.check(self, solution: DrawSolution<S>) fails SolutionError<S> {
 
 // Both lists are in order, so where they first differ, the lesser state isn't in the other list.
 fn check_same_states<S: Ordered + Copy + Owned>(wanted: [S], found: [S]) fails SolutionError<S> {
+  proved require is_increasing(wanted), is_increasing(found)
+  claim succeeds == are_same(wanted, found)
+  claim if fails :missing_state(state) { wanted.has(state) and not found.has(state) }
+  claim if fails :extra_state(state) { found.has(state) and not wanted.has(state) }
+  claim never fails :wrong_state(_)
+
   for at, state in wanted {
+    invariant at <= found.size and every done in 0..at { wanted[done] == found[done] }
+
     if at == found.size or state < found[at] { fail :missing_state(state) }
     if found[at] < state { fail :extra_state(found[at]) }
   }
@@ -155,9 +191,14 @@ pub type DrawSolution<S: Ordered + Copy + Owned> {
   states: Frozen<List<S>>,
   numbered: numbered.DrawSolution,
 }
+  claim is_increasing(@states), @states.size == @numbered.outcomes.size
+  claim plays.are_below(@numbered.choices, @states.size)
 
 // It's none only if the state isn't in the arena.
 pub fn DrawSolution.outcome(self, state: S) -> Outcome? {
+  claim result == @outcome_of(state)
+  claim never panics
+
   @numbered.outcomes[try number_of(@states, state)]
 }
 
@@ -165,18 +206,45 @@ pub fn DrawSolution.outcome(self, state: S) -> Outcome? {
 // loss. A tie goes to the move that was listed first. It's none if the play ends at this state, or
 // if the state isn't in the arena.
 pub fn DrawSolution.best_move(self, state: S) -> S? {
+  claim result == @move_from(state)
+  claim never panics
+
   @states[try @numbered.choices[try number_of(@states, state)]]
 }
 
 // The states from which a player can force a win, in increasing order.
-pub fn DrawSolution.region(self, player: Player) -> List<S> { @states_won_by(player) }
+pub fn DrawSolution.region(self, player: Player) -> List<S> {
+  claim @lists_states_won_by(player, result)
+  claim never panics
+
+  @states_won_by(player)
+}
 
 // The states from which neither player can force a win, in increasing order.
-pub fn DrawSolution.draws(self) -> List<S> { @states_won_by(none) }
+pub fn DrawSolution.draws(self) -> List<S> {
+  claim @lists_states_won_by(none, result)
+  claim never panics
+
+  @states_won_by(none)
+}
 
 fn DrawSolution.states_won_by(self, winner: Player?) -> List<S> {
+  claim @lists_states_won_by(winner, result)
+
+  proof states_have_their_numbers(@states)
   var states = List<S>()
   for number, outcome in @numbered.outcomes {
+    invariant is_increasing(states)
+    invariant every state in states {
+      any at in 0..number {
+        identical(@states[at], state) and winner_in(@numbered.outcomes[at]) == winner
+      }
+    }
+
+    invariant every at in 0..number {
+      if winner_in(@numbered.outcomes[at]) == winner { states.has(@states[at]) }
+    }
+
     if winner_in(outcome) == winner { states.push(@states[number]) }
   }
 

@@ -14,6 +14,10 @@ spec fn has_all<S: Ordered>(states: [S], wanted: [S]) -> Bool {
   every state in wanted { states.has(state) }
 }
 
+spec fn are_same<S: Ordered>(these: [S], those: [S]) -> Bool {
+  these.size == those.size and every at, state in these { state == those[at] }
+}
+
 // Whether these numbers stand for the states in `wanted`, one for one.
 spec fn are_numbers_of<S: Ordered>(states: [S], numbers: [u32], wanted: [S]) -> Bool {
   numbers.size == wanted.size
@@ -83,4 +87,33 @@ spec fn Solution.winner_of(self, state: S) -> Player? {
 
 spec fn Solution.move_from(self, state: S) -> S? {
   @states.get(try try @numbered.choices.get(try @states.find(state)))
+}
+
+spec fn DrawGame.is_played_on(self, arena: Arena<S>) -> Bool {
+  identical(@states, arena.states) and identical(@numbered.arena, arena.numbered)
+}
+
+spec fn DrawSolution.outcome_of(self, state: S) -> Outcome? {
+  @numbered.outcomes.get(try @states.find(state))
+}
+
+spec fn DrawSolution.move_from(self, state: S) -> S? {
+  @states.get(try try @numbered.choices.get(try @states.find(state)))
+}
+
+// The list has, in order, just the states that have this winner. With none, those are the draws.
+spec fn DrawSolution.lists_states_won_by(self, winner: Player?, listed: [S]) -> Bool {
+  is_increasing(listed)
+    and (every state in listed { @is_won_by(winner, state) })
+    and every state in @states {
+      if @is_won_by(winner, state) { listed.has(state) }
+    }
+}
+
+spec fn DrawSolution.is_won_by(self, winner: Player?, state: S) -> Bool {
+  match @outcome_of(state) {
+    some(:win(player, _)) => winner == player
+    some(:draw) => winner is none
+    none => false
+  }
 }

@@ -6,7 +6,7 @@
 
 pub module
 
-part src/draws, src/meaning, src/proofs/games
+part src/draws, src/meaning, src/proofs/draws, src/proofs/games
 
 import graph { Graph }
 import ./src/asking

@@ -1,6 +1,6 @@
 // Laws about winning. This file is only here for its proofs, and users can't import it.
 
-import ./games { Arena, GameResult, Player, Solution }
+import ./games { Arena, DrawSolution, GameResult, Player, Solution }
 import ./src/numbered { Game }
 import ./src/plays { has_move, is_over, is_play, is_state, wins_from }
 
@@ -150,6 +150,88 @@ pub fn every_loop_is_won(
 
 spec fn is_highest(priority: fn(Int) -> Int, states: [Int], top: Int) -> Bool {
   every state in states { priority(state) <= priority(top) }
+}
+
+// In a game with draws, a player who makes the best moves does at least as well as the outcome of
+// the play's first state says, whatever their opponent does.
+pub fn best_moves_keep_their_promise(
+  states: [Int],
+  owner: fn(Int) -> Player,
+  moves: fn(Int) -> List<Int>,
+  result_of: fn(Int) -> GameResult?,
+  player: Player,
+  play: [Int],
+) -> DrawSolution<Int> {
+  require play.size > 0, states.has(play[0])
+
+  spec length = play.size - 1
+  spec last = play[length]
+  spec ending = ending_at(owner, moves, result_of, last)
+
+  // There's always a legal move to make.
+  claim if succeeds and plays_best(result, player, owner, moves, result_of, play) {
+    ending is not none or (result.best_move(last) is some(next) and moves(last).has(next))
+  }
+
+  claim if succeeds and plays_best(result, player, owner, moves, result_of, play) {
+    match result.outcome(play[0]) {
+      // The play can't outlast the distance, or end in any other way than their win.
+      some(:win(winner, distance)) if winner == player => if ending is none {
+        length < distance
+      } else {
+        ending == :won_by(player) and length <= distance
+      }
+      // They aren't beaten early.
+      some(:win(winner, distance)) => ending != :won_by(winner) or length >= distance
+      // They aren't beaten at all.
+      some(:draw) => ending != :won_by(player.opponent())
+      // A state of the game always has an outcome.
+      none => false
+    }
+  }
+
+  arena = Arena(states, owner, moves)
+  game = arena.with_draws(result_of)
+  solution = game.solve()
+  proof if plays_best(solution, player, owner, moves, result_of, play) {
+    games.described_play_loses_no_ground(
+      arena, game, solution, owner, moves, result_of, player, play, length,
+    )
+    games.described_state_is_solved(arena, game, solution, owner, moves, result_of, last)
+  }
+
+  solution
+}
+
+// The player makes the best moves, and the opponent makes any.
+spec fn plays_best(
+  solution: DrawSolution<Int>,
+  player: Player,
+  owner: fn(Int) -> Player,
+  moves: fn(Int) -> List<Int>,
+  result_of: fn(Int) -> GameResult?,
+  play: [Int],
+) -> Bool {
+  every step in 1..play.size {
+    (from, to) = (play[step - 1], play[step])
+    result_of(from) is none
+      and moves(from).has(to)
+      and (owner(from) != player or solution.best_move(from) == to)
+  }
+}
+
+// How play has ended once the token is on this state, if it has.
+spec fn ending_at(
+  owner: fn(Int) -> Player,
+  moves: fn(Int) -> List<Int>,
+  result_of: fn(Int) -> GameResult?,
+  state: Int,
+) -> GameResult? {
+  if result_of(state) is none and moves(state).size == 0 {
+    :won_by(owner(state).opponent())
+  } else {
+    result_of(state)
+  }
 }
 
 // The checker never rejects the solver's answer.

@@ -71,3 +71,23 @@ test "the solution is the one that minimax finds, in every game of two states" {
     for b in kinds { expect_solved(DrawModel { states: [a, b] }) }
   }
 }
+
+test "no opponent gets more from the best moves than the outcome allows, in random games" {
+  player = each(Player.all)
+  var rng = random.new(4)
+  for round in 0..1000 {
+    model = DrawModel.random(edit rng, 1 + round % 10)
+    solution = model.game().solve()
+    best_moves = model.numbers().map(state => solution.best_move(state))
+    for play in model.numbers().flat_map(start => model.plays_after([start], player, best_moves)) {
+      length = play.size - 1
+      match solution.outcome(play[0]) else panic("every state has an outcome") {
+        :win(winner, distance) if winner == player =>
+          expect not model.breaks(play, player, :wins) and length <= distance
+        :win(_, distance) =>
+          expect not model.breaks(play, player, :never_loses) or length >= distance
+        :draw => expect not model.breaks(play, player, :never_loses)
+      }
+    }
+  }
+}

@@ -117,3 +117,48 @@ pub proof fn some_move_is_best(game: DrawGame, outcomes: [Outcome], state: Int) 
     outcomes_agree(game, outcomes, :rival, state, Int.max_value())
   }
 }
+
+// If the player makes a best move, or their opponent makes any, the player is no worse off.
+pub proof fn move_loses_no_ground(
+  game: DrawGame,
+  outcomes: [Outcome],
+  player: Player,
+  from: Int,
+  to: u32,
+) {
+  require are_outcomes(game, outcomes), is_state(game, from), moves_from(game, from).has(to)
+  require game.arena.owners[from] != player or is_best_move(game, from, to)
+  claim is_no_worse(player, outcomes[from], outcomes[to], 1)
+
+  outcomes_show_best_moves(game, outcomes, from, to)
+  if outcomes[from] is :win(winner, distance) {
+    outcomes_agree(game, outcomes, winner, from, distance)
+  }
+
+  if outcomes[to] is :win(winner, distance) {
+    outcomes_agree(game, outcomes, winner, from, distance + 1)
+  }
+}
+
+// Over this many moves, the player's win has come as much nearer, and their opponent's no more.
+pub spec fn is_no_worse(player: Player, earlier: Outcome, later: Outcome, moves: Int) -> Bool {
+  (if earlier is :win(winner, distance) and winner == player {
+    is_win_within(later, winner, distance - moves)
+  })
+    and if later is :win(winner, distance) and winner != player {
+      is_win_within(earlier, winner, distance + moves)
+    }
+}
+
+// Where play is over, the outcome says who has won.
+pub proof fn ending_is_outcome(game: DrawGame, outcomes: [Outcome], player: Player, state: Int) {
+  require are_outcomes(game, outcomes), is_state(game, state), moves_from(game, state).size == 0
+  claim if has_won(game, player, state) {
+    outcomes[state] == :win(player, 0)
+  } else {
+    not is_win_within(outcomes[state], player, Int.max_value())
+  }
+
+  outcomes_agree(game, outcomes, player, state, 0)
+  outcomes_agree(game, outcomes, player, state, Int.max_value())
+}

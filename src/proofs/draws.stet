@@ -1,0 +1,129 @@
+// Why what's proved of a numbered game with draws holds for the user's states.
+
+part of games
+
+// The solution is right for the game that these functions describe.
+internal spec fn DrawSolution.solves(
+  self,
+  arena: Arena<S>,
+  game: DrawGame<S>,
+  owner: fn(S) -> Player,
+  moves: fn(S) -> List<S>,
+  result_of: fn(S) -> GameResult?,
+) -> Bool {
+  arena.is_described_by(owner, moves)
+    and game.is_played_on(arena)
+    and game.numbered.results == game.states.map(result_of)
+    and identical(@states, game.states)
+    and perfect.is_solved(game.numbered, @numbered)
+}
+
+// A player who makes the best moves ends a play no worse off than they began it.
+internal proof fn described_play_loses_no_ground<S: Ordered + Copy + Owned>(
+  arena: Arena<S>,
+  game: DrawGame<S>,
+  solution: DrawSolution<S>,
+  owner: fn(S) -> Player,
+  moves: fn(S) -> List<S>,
+  result_of: fn(S) -> GameResult?,
+  player: Player,
+  play: [S],
+  length: Int,
+) {
+  require solution.solves(arena, game, owner, moves, result_of)
+  require 0 <= length < play.size, solution.outcome_of(play[0]) is not none
+  require every step in 1..play.size {
+    from = play[step - 1]
+    result_of(from) is none
+      and moves(from).has(play[step])
+      and (owner(from) != player or solution.move_from(from) == play[step])
+  }
+
+  claim solution.outcome_of(play[0]) is some(first)
+    and solution.outcome_of(play[length]) is some(last)
+    and perfect.is_no_worse(player, first, last, length)
+  decreases length
+
+  if length > 0 {
+    described_play_loses_no_ground(
+      arena,
+      game,
+      solution,
+      owner,
+      moves,
+      result_of,
+      player,
+      play,
+      length - 1,
+    )
+    described_move_loses_no_ground(
+      arena,
+      game,
+      solution,
+      owner,
+      moves,
+      result_of,
+      player,
+      play[length - 1],
+      play[length],
+    )
+  }
+}
+
+proof fn described_move_loses_no_ground<S: Ordered + Copy + Owned>(
+  arena: Arena<S>,
+  game: DrawGame<S>,
+  solution: DrawSolution<S>,
+  owner: fn(S) -> Player,
+  moves: fn(S) -> List<S>,
+  result_of: fn(S) -> GameResult?,
+  player: Player,
+  from: S,
+  to: S,
+) {
+  require solution.solves(arena, game, owner, moves, result_of)
+  require solution.outcome_of(from) is not none, result_of(from) is none, moves(from).has(to)
+  require owner(from) != player or solution.move_from(from) == to
+  claim solution.outcome_of(from) is some(earlier)
+    and solution.outcome_of(to) is some(later)
+    and perfect.is_no_worse(player, earlier, later, 1)
+
+  states_have_their_numbers(game.states)
+  if game.states.find(from) is some(source) and moves(from).find(to) is some(at) {
+    target = game.numbered.arena.moves.successors(source)[at]
+    prove game.states[target] == to
+    perfect.move_loses_no_ground(game.numbered, solution.numbered.outcomes, player, source, target)
+  }
+}
+
+// Where play goes on there's a legal best move, and where it's over the outcome is its result.
+internal proof fn described_state_is_solved<S: Ordered + Copy + Owned>(
+  arena: Arena<S>,
+  game: DrawGame<S>,
+  solution: DrawSolution<S>,
+  owner: fn(S) -> Player,
+  moves: fn(S) -> List<S>,
+  result_of: fn(S) -> GameResult?,
+  state: S,
+) {
+  require solution.solves(arena, game, owner, moves, result_of)
+  require solution.outcome_of(state) is not none
+  claim match result_of(state) {
+    some(:won_by(winner)) => solution.outcome_of(state) == :win(winner, 0)
+    some(:drawn) => solution.outcome_of(state) == :draw
+    none if moves(state).size == 0 => solution.outcome_of(state) == :win(owner(state).opponent(), 0)
+    none => solution.move_from(state) is some(next)
+      and moves(state).has(next)
+      and solution.outcome_of(state) is not some(:win(_, 0))
+  }
+
+  if game.states.find(state) is some(number) {
+    prove perfect.is_best_move(game.numbered, number, solution.numbered.choices[number])
+    if perfect.moves_from(game.numbered, number).size == 0 {
+      perfect.ending_is_outcome(game.numbered, solution.numbered.outcomes, :hero, number)
+      perfect.ending_is_outcome(game.numbered, solution.numbered.outcomes, :rival, number)
+    } else {
+      perfect.some_move_is_best(game.numbered, solution.numbered.outcomes, number)
+    }
+  }
+}

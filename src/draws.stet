@@ -51,10 +51,43 @@ pub fn DrawGame.check_strategy(
   region: [S],
   strategy: fn(S) -> S?,
 ) fails ClaimRejection<S> {
-  @without_draws(player, claimed).check_strategy(player, region, strategy) catch rejection {
+  // A claim is accepted just if no play from the region breaks it.
+  claim succeeds == every start in region { @keeps_claim(player, claimed, strategy, start) }
+
+  // A counterexample is a real play. This holds because every defeat is replayed.
+  claim if fails :broken(found) {
+    found.player == player
+      and @is_counterexample(claimed, strategy, found)
+      and region.has(found.play[0])
+  }
+
+  claim if fails :unknown_state(state) { not @states.has(state) }
+
+  // The strategy is only asked where it has to move, and never twice about one state.
+  claim before asking.ask(number, known, _) {
+    decided = @without_draws(player, claimed)
+    plays.has_to_move(decided.numbered, player, known, decided.numbers_of(region), number)
+      and asking.were_answered(known)
+      and perfect.moves_from(@numbered, number).size > 0
+  } except [strategy]
+
+  claim before asking.ask(number, _, _) { asking.ask(number) never called } except [strategy]
+
+  game = @without_draws(player, claimed)
+  prove game.choices_of(strategy) == @choices_of(strategy)
+  proof kept_claims_are_wins(@numbered, game.numbered, player, claimed, @choices_of(strategy))
+  game.check_strategy(player, region, strategy) catch rejection {
     match rejection {
       :beaten(defeat) => {
         ending = @ending_of(defeat)
+        proof plays_are_shared(
+          @numbered,
+          game.numbered,
+          player,
+          claimed,
+          @choices_of(strategy),
+          game.numbers_of(defeat.play),
+        )
         fail :broken(Counterexample { player, play: defeat.play, ending })
       }
       :unknown_state(state) => fail :unknown_state(state)

@@ -93,6 +93,81 @@ spec fn DrawGame.is_played_on(self, arena: Arena<S>) -> Bool {
   identical(@states, arena.states) and identical(@numbered.arena, arena.numbered)
 }
 
+// No play from `start` breaks the claim while the player follows the strategy.
+spec fn DrawGame.keeps_claim(
+  self,
+  player: Player,
+  claimed: Claim,
+  strategy: fn(S) -> S?,
+  start: S,
+) -> Bool {
+  @states.find(start) is some(number)
+    and is_unbroken(@numbered, player, claimed, @choices_of(strategy), number)
+}
+
+// Its player follows the strategy throughout its play, which breaks the claim as it says.
+spec fn DrawGame.is_counterexample(
+  self,
+  claimed: Claim,
+  strategy: fn(S) -> S?,
+  found: Counterexample<S>,
+) -> Bool {
+  (choices, play) = (@choices_of(strategy), found.play.map(state => @states.find(state) else -1))
+  is_play(@numbered, found.player, choices, play)
+    and breaks(@numbered, found.player, claimed, choices, play, found.ending)
+}
+
+spec fn DrawGame.choices_of(self, strategy: fn(S) -> S?) -> [u32?] {
+  @states.map(state => choice_of(@states, strategy(state)))
+}
+
+// This and the next two read the game for themselves, and don't give its draws to either player.
+spec fn is_unbroken(
+  game: numbered.DrawGame,
+  player: Player,
+  claimed: Claim,
+  choices: [u32?],
+  start: Int,
+) -> Bool {
+  every play: List<Int> {
+    if is_play(game, player, choices, play) and play[0] == start {
+      every ending: DrawEnding { not breaks(game, player, claimed, choices, play, ending) }
+    }
+  }
+}
+
+// The states that the token has visited so far, while the player followed `choices`.
+spec fn is_play(game: numbered.DrawGame, player: Player, choices: [u32?], play: [Int]) -> Bool {
+  play.size > 0
+    and (every state in play { perfect.is_state(game, state) })
+    and every step in 1..play.size {
+      from = play[step - 1]
+      any to in perfect.moves_from(game, from) {
+        to == play[step] and (game.arena.owners[from] != player or choices.get(from) == some(to))
+      }
+    }
+}
+
+spec fn breaks(
+  game: numbered.DrawGame,
+  player: Player,
+  claimed: Claim,
+  choices: [u32?],
+  play: [Int],
+  ending: DrawEnding,
+) -> Bool {
+  last = play.last() else return false
+  moves = perfect.moves_from(game, last)
+  match ending {
+    :lost => perfect.has_won(game, player.opponent(), last)
+    :no_legal_move => moves.size > 0
+      and game.arena.owners[last] == player
+      and every to in moves { choices.get(last) != some(to) }
+    :drawn => claimed == :wins and game.results.get(last) is some(some(:drawn))
+    :loops_from(at) => claimed == :wins and at < play.size - 1 and play[at] == last
+  }
+}
+
 spec fn DrawSolution.outcome_of(self, state: S) -> Outcome? {
   @numbered.outcomes.get(try @states.find(state))
 }

@@ -127,3 +127,78 @@ internal proof fn described_state_is_solved<S: Ordered + Copy + Owned>(
     }
   }
 }
+
+// `decided` is the same game, but its draws go to the player just if they claim only not to lose.
+spec fn stands_in_for(
+  game: numbered.DrawGame,
+  decided: numbered.Game,
+  player: Player,
+  claimed: Claim,
+) -> Bool {
+  identical(decided.arena, game.arena)
+    and decided.goal is :results(results, draw_winner)
+    and results == game.results
+    and (draw_winner == player) == (claimed == :never_loses)
+}
+
+proof fn plays_are_shared(
+  game: numbered.DrawGame,
+  decided: numbered.Game,
+  player: Player,
+  claimed: Claim,
+  choices: [u32?],
+  play: [Int],
+) {
+  require stands_in_for(game, decided, player, claimed)
+  claim is_play(game, player, choices, play) == plays.is_play(decided, player, choices, play)
+}
+
+proof fn broken_plays_go_badly(
+  game: numbered.DrawGame,
+  decided: numbered.Game,
+  player: Player,
+  claimed: Claim,
+  choices: [u32?],
+  play: List<Int>,
+) {
+  require stands_in_for(game, decided, player, claimed), is_play(game, player, choices, play)
+  claim plays.goes_well(decided, player, choices, play)
+    == every ending: DrawEnding { not breaks(game, player, claimed, choices, play, ending) }
+
+  // These are the endings to try.
+  if not plays.goes_well(decided, player, choices, play) {
+    prove breaks(game, player, claimed, choices, play, :lost)
+      or breaks(game, player, claimed, choices, play, :no_legal_move)
+      or breaks(game, player, claimed, choices, play, :drawn)
+      or any at in 0..play.size - 1 {
+        breaks(game, player, claimed, choices, play, :loops_from(at))
+      }
+  }
+}
+
+proof fn kept_claims_are_wins(
+  game: numbered.DrawGame,
+  decided: numbered.Game,
+  player: Player,
+  claimed: Claim,
+  choices: [u32?],
+) {
+  require stands_in_for(game, decided, player, claimed)
+  claim every start: Int {
+    is_unbroken(game, player, claimed, choices, start)
+      == plays.wins_from(decided, player, choices, start)
+  }
+
+  prove every play: List<Int> {
+    is_play(game, player, choices, play) == plays.is_play(decided, player, choices, play)
+      and if is_play(game, player, choices, play) {
+        plays.goes_well(decided, player, choices, play)
+          == every ending: DrawEnding { not breaks(game, player, claimed, choices, play, ending) }
+      }
+  } by {
+    plays_are_shared(game, decided, player, claimed, choices, play)
+    if is_play(game, player, choices, play) {
+      broken_plays_go_badly(game, decided, player, claimed, choices, play)
+    }
+  }
+}

@@ -1,7 +1,7 @@
 // Solves and checks games with draws that have a million states, in shapes that would take hours if
 // a step were quadratic, and would overflow the stack if one recursed.
 
-import games { Arena, DrawGame, DrawSolution, GameResult, Player }
+import games { Arena, Claim, DrawEnding, DrawGame, DrawSolution, GameResult, Player }
 import random
 
 const million = 1_000_000
@@ -40,8 +40,26 @@ fn line_and_ring() {
   ring = arena_of(state => if state == last { [0] } else { [state + 1] }).with_draws(_ => none)
   if timed_solve("ring", ring).draws() != numbers() { panic("every state is a draw") }
 
+  expect_broken(line, :rival, :never_loses, :lost, million)
+  expect_broken(ring, :hero, :wins, :loops_from(0), million + 1)
+
   ring.check(line_solution) catch :wrong_state(_) { return }
   panic("the ring rejects the line's solution")
+}
+
+// The play that breaks the claim goes from state 0 through every state.
+fn expect_broken(
+  game: DrawGame<Int>,
+  player: Player,
+  claimed: Claim,
+  ending: DrawEnding,
+  size: Size,
+) {
+  game.check_strategy(player, claimed, [0], state => state + 1) catch :broken(found) {
+    if found.ending == ending and found.play.size == size { return }
+  }
+
+  panic("the claim is broken by the whole play")
 }
 
 // The rival's last state has a move to every other, and loses them one at a time.

@@ -1,7 +1,7 @@
 # games
 Two players move a token around a finite graph. This package works out who can force a win from each
-state, and how, for reachability, safety and parity games. It also checks strategies of your own, and
-shows a play that beats one that's wrong.
+state, and how, for reachability, safety and parity games, and for games with draws. It also checks
+strategies of your own, and shows a play that beats one that's wrong.
 
 Add it to a project with `stet add PATH_TO_THIS_FOLDER local/games`, and then:
 
@@ -34,12 +34,13 @@ fn main() {
 }
 ```
 
-examples/stones.stet is a perfect opponent for a puzzle, and examples/lift.stet synthesises a lift
-controller that answers every call.
+examples/stones.stet is a perfect opponent for a puzzle, examples/noughts_and_crosses.stet is one for
+either side of that game, and examples/lift.stet synthesises a lift controller that answers every call.
 
 ## The rules
-The players are `:hero` and `:rival`. The owner of the token's state chooses the next move. The goal
-is the hero's, and the rival wins every play that the hero doesn't.
+The players are `:hero` and `:rival`. The owner of the token's state chooses the next move. Each of
+these three goals is the hero's, and the rival wins every play that the hero doesn't. So every state
+has exactly one winner.
 
 | Goal | The hero wins if | The play stops at |
 |-|-|-|
@@ -84,15 +85,71 @@ A region with an unknown state is refused before anything is asked.
 `explore` doesn't know the goal, so it goes on past targets and unsafe states. Give those no moves if
 the game would otherwise have endlessly many states.
 
+## Games with draws
+`arena.with_draws(result_of)` makes a fourth kind of game, on any arena. You give each state a result:
+`:won_by(player)`, `:drawn` or none.
+- A result ends the play, even if the state has moves.
+- A dead end with no result is lost by its owner.
+- An endless play is a draw.
+- The players needn't alternate.
+
+With `Board`, `owner`, `moves` and `result_of` as in examples/noughts_and_crosses.stet:
+
+```stet
+game = Arena.explore([empty_board], owner, moves).with_draws(result_of)
+solution = game.solve()
+
+// Find a "win in three": three moves of X's, and two of O's between them.
+puzzles = solution.region(:hero).filter(board => {
+  owner(board) == :hero and solution.outcome(board) == :win(:hero, 5)
+})
+
+// The best moves never lose, but they can't be sure to win.
+game.check_strategy(:hero, :never_loses, [empty_board], board => solution.best_move(board))
+game.check_strategy(:hero, :wins, [empty_board], board => solution.best_move(board)) catch e {
+  Console.print("{e}")  // the hero only draws the play …
+}
+```
+
+Each state has one *outcome*: `:win(player, distance)` if that player can force a win, or else `:draw`.
+The *distance* is the number of moves, counting both players', until play ends, if the winner hurries
+and the loser delays. It's 0 where play is over.
+
+Wherever play goes on, the owner has a *best move*, even when losing. It goes to their quickest win, or
+else to a draw, or else to their slowest loss. A tie goes to the move that you listed first.
+
+| Call | What it does |
+|-|-|
+| `game.solve()` | Returns a `DrawSolution`. |
+| `solution.outcome(state)` | The state's `Outcome`, or none for an unknown state. |
+| `solution.region(player)`, `solution.draws()` | The states that a player wins, or that are draws, in increasing order. |
+| `solution.best_move(state)` | Where the state's owner should move, or none if the play is over or the state is unknown. |
+| `game.check(solution)` | Fails with `:missing_state`, `:extra_state` or `:wrong_state` unless the solution is for the same states, and every outcome, distance and move is right. Any of several tied moves will do. |
+| `game.check_strategy(player, claimed, region, strategy)` | `claimed` is `:wins` or `:never_loses`. Fails with `:broken(counterexample)` if any play from the region breaks that claim. A win needn't be the quickest. |
+
+A `Counterexample` has the `play` that breaks the claim, and its `ending`:
+
+| Ending | The play | It breaks |
+|-|-|-|
+| `:lost` | is won by the opponent | either claim |
+| `:no_legal_move` | gets a missing or illegal move from the strategy | either claim |
+| `:drawn` | ends at a drawn state | `:wins` |
+| `:loops_from(at)` | repeats `play[at..]` forever | `:wins` |
+
+Your strategy is asked by the same rules as above, so never at a state that has a result. A region with
+an unknown state is refused with `:unknown_state` before anything is asked.
+
 ## Speed
 For n states and m moves, indexing takes O((n + m) log n) comparisons, and looking up a state takes
 O(log n). After indexing, reachability and safety are solved by attractors in O(n + m). Parity uses
 Zielonka's algorithm, which can take exponential time. Apart from looking up states, a check takes
-O(n + m), and for parity up to a pass and a sort for each distinct priority. Memory is O(n + m).
+O(n + m), and for parity up to a pass and a sort for each distinct priority. A game with draws is
+solved in O(n + m) too, by working back from its endings. Memory is O(n + m).
 
 The random game in test/large.stet has a million states, with three moves each. Indexing it, solving it
 for any goal and checking the solution each take up to about two seconds, depending on the machine, in
-some 90 MB. An arena holds up to 2^30 states.
+some 90 MB. With draws (test/large_draws.stet), solving such a game and checking its solution each take
+under a second. An arena holds up to 2^30 states.
 
 **Much smaller parity games can take minutes if they have many distinct priorities,** so use as few as
 you can. These have about as many priorities as states:
@@ -108,18 +165,20 @@ A check can be slow too. It took 24 seconds for 40,000 states whose loops nest 2
 
 ## What's proved, and what isn't
 A strategy *wins* if, whatever the opponent does, it always has a legal move, no play ends in a loss,
-and no play closes a loop that would lose if it were repeated (src/plays.stet).
+and no play closes a loop that would lose if it were repeated (src/plays.stet). In a game with draws,
+an outcome is *right* if it says just who can force a win, and in how few moves (src/perfect.stet).
 
 **Proved**
 - The game is the one that you described. An arena has just your states, each with your owner and your
-  moves, and a goal has your targets, safe states or priorities. `explore` finds just the states that
-  the starts lead to. An arena is refused only for a NaN or a move to an unlisted state.
+  moves, and a game has your targets, safe states, priorities or results. `explore` finds just the
+  states that the starts lead to. An arena is refused only for a NaN or a move to an unlisted state.
 - `solve` gives every state a winner, whose strategy wins from there, for all three goals. It always
   finishes and never panics. This is proved of the algorithms, and nothing is checked as it runs.
 - `winner`, `region` and `winning_move` give back that answer, in your own states, and never panic.
   `winning_move` gives a move just where the state's owner can force a win and play goes on.
 - `check_strategy` asks your strategy only about a state that the player owns, that a play from the
-  region gets to, and where the play isn't over. It never asks twice about one state in a check.
+  region gets to, and where the play isn't over. It never asks twice about one state in a check. That
+  holds with draws too.
 - No state can be won by both players, whatever their strategies.
 - For reachability and safety, `solve` works out at most three attractors, and each searches back from
   a state at most once. That this adds up to linear time is only tested.
@@ -128,31 +187,46 @@ and no play closes a loop that would lose if it were repeated (src/plays.stet).
   repeats no state before reaching a target, and each loop of a parity game has a highest priority
   that favors that player. None of them is ever stuck before the play ends (proved.stet).
 
+**Proved of games with draws**
+- `solve` gives every state its right outcome and distance. It gives a best move just where play goes
+  on, and that's the first listed of any that tie. It always finishes and never panics.
+- `outcome`, `best_move`, `region` and `draws` give back that answer, in your own states, and never
+  panic. The lists are in increasing order, and an unknown state has no outcome and no move.
+- In terms of your own functions, a player who makes the best moves always has a legal one. Whatever
+  the opponent does, they aren't beaten from a draw, they win within d moves from a win at distance d,
+  and they aren't beaten in fewer than d moves from a loss at distance d (proved.stet).
+- `check` accepts a solution just if it's for the same states, and every outcome, distance and move is
+  right. So it accepts the game's own solution. A state that it names really is missing, extra or
+  wrong. It always finishes and never panics.
+
 **Checked on every call**
 
-The checker's search isn't proved. A small proved function confirms each of its verdicts, and the call
-would panic rather than give a wrong one. So it's proved that whenever these calls give a verdict:
+The search for a play that beats a strategy isn't proved. A small proved function confirms each of its
+verdicts, and the call would panic rather than give a wrong one. So it's proved that whenever these
+calls give a verdict:
 - `check_strategy` accepts a strategy just if it wins from every state of the region. A `Defeat` is a
   real play from that region, in which the loser follows the strategy and loses as its `ending` says.
-- `check` accepts a solution just if it's for the same states, and every winner's strategy wins. So it
-  never rejects the game's own solution.
+- With draws, `check_strategy` accepts a claim just if no play from the region breaks it. A
+  `Counterexample` is a real play from that region, which breaks the claim as its `ending` says.
+- Without draws, `check` accepts a solution just if it's for the same states, and every winner's
+  strategy wins. So it never rejects the game's own solution.
 
 **Only tested**
-- That the checker always gives a verdict, and doesn't panic. It's compared with a model that plays
-  games out, on thousands of random games for each goal, and it accepts and beats strategies in games
-  of a million states.
-- That building an arena or a goal doesn't panic, and how often your other functions are called.
+- That those three calls always give a verdict, and don't panic. They're compared with a model that
+  plays games out, on thousands of random games of each kind, and they accept and beat strategies in
+  games of a million states.
+- That building an arena or a game doesn't panic, and how often your other functions are called.
 - That nothing is asked before an unknown state is refused, and which defeat is shown if there are several.
-- The running times, and memory. test/growth.stet fails if solving and checking a reachability or
-  safety game that's 64 times as large takes over 512 times as long.
+- The running times, and memory. test/growth.stet fails if solving and checking a reachability game, a
+  safety game or a game with draws that's 64 times as large takes over 512 times as long.
 
 **Where the proofs stop**
 - They're about finite plays. That this covers endless ones is a short argument on paper: the highest
-  priority that recurs is the highest on some loop.
+  priority that recurs is the highest on some loop, and with draws, an endless play has a loop.
 - The solver and the checker work on numbered states, so their proofs hold for any type of state. The
   calls that turn states into numbers and back are proved for `Int` and `(Text, F64)`, and for the
-  records in examples/. `explore` is proved for `Int` and those records, and the laws in terms of your
-  own functions for `Int`. Other types run the same code, but have no proof here.
+  states in examples/ that use them. `explore` is proved for `Int` and those states, and the laws in
+  terms of your own functions for `Int`. Other types run the same code, but have no proof here.
 - They suppose that your functions have no effects, and return the same answer each time. Those about
   verdicts treat a strategy as having an answer, if only none, for every state. So the verdict on one
   that would panic where it isn't asked is only tested.

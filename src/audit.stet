@@ -41,6 +41,7 @@ fn find_wrong_outcome(game: DrawGame, player: Player, outcomes: [Outcome]) -> Si
 
   var wrong: Size? = none, shortest = 0
   for state in 0..game.state_count() {
+    // The state in hand is disputed, and none so far is disputed about a shorter distance.
     invariant if wrong is some(found) {
       found < state and shortest >= 0 and not agrees(game, player, outcomes, found, shortest)
     }
@@ -55,6 +56,7 @@ fn find_wrong_outcome(game: DrawGame, player: Player, outcomes: [Outcome]) -> Si
     if wrong is none or distance < shortest { (wrong, shortest) = (state, distance) }
   }
 
+  // The shortest dispute is a real mistake, and if there's none then there's no mistake.
   proof if wrong is some(found) {
     shortest_dispute_is_real(game, player, outcomes, found, shortest)
   } else {

@@ -72,8 +72,9 @@ fn distances_to_win(game: DrawGame, predecessors: Predecessors, player: Player) 
   var distance = u32(0), layer = first_layer(search.needed)
   while not layer.is_empty() {
     invariant identical(search.game, game), search.player == player
+
+    // Every shorter win is known, and has been counted by the states that move to it.
     invariant search.has_found_below(distance), search.has_counted(), search.has_queued(layer)
-    invariant distance + search.distances.count_of(none) <= game.state_count()
     decreases search.distances.count_of(none)
 
     spec before = search
@@ -116,13 +117,11 @@ fn Search.settle(edit self, layer: [u32], distance: u32) -> List<u32> {
   var next_layer = List<u32>()
   for done, state in layer {
     invariant @has_counted(), @has_queued(layer[done..] + next_layer)
-    invariant @distances.count_of(none) == (old @distances).count_of(none) - done
     invariant every other, was in old @distances {
       @distances[other] == if layer[..done].has(u32(other)) { distance } else { was }
     }
 
     spec before = self
-    spec queued = next_layer
     proof {
       prove layer[done..] + next_layer == [state] + layer[done + 1..] + next_layer
       @first_is_waiting(state, layer[done + 1..], next_layer)
@@ -131,10 +130,7 @@ fn Search.settle(edit self, layer: [u32], distance: u32) -> List<u32> {
 
     @distances[state] = distance
     count_off(@predecessors.of_state(state), edit @needed, edit next_layer)
-    proof {
-      @moves_are_counted(before, state, distance)
-      @queue_moves_on(before, state, distance, layer[done + 1..], queued, next_layer)
-    }
+    proof { @moves_are_counted(before, state, distance) }
   }
 
   next_layer
@@ -157,10 +153,6 @@ fn first_layer(needed: [Size]) -> List<u32> {
 
   var layer = List<u32>()
   for state, wins in needed {
-    invariant every other: u32 {
-      layer.count_of(other) == Int(other < state and needed[other] == 0)
-    }
-
     if wins == 0 { layer.push(u32(state)) }
   }
 
@@ -173,10 +165,7 @@ fn count_off(sources: [u32], edit needed: [Size], edit layer: List<u32>) {
   claim are_counted_off(old needed, needed, sources),
     are_added(old needed, needed, old layer, layer)
 
-  for done, from in sources {
-    invariant are_counted_off(old needed, needed, sources[..done])
-    invariant are_added(old needed, needed, old layer, layer)
-
+  for from in sources {
     if needed[from] > 0 {
       needed[from] -= 1
       if needed[from] == 0 { layer.push(from) }

@@ -42,10 +42,7 @@ proof fn successors_are_right(
   prove every to in perfect.moves_from(game, state) {
     is_win_within(outcomes[to], player, limit - 1) == can_win_within(game, player, to, limit - 1)
   } by {
-    if limit > 0 {
-      prove agrees(game, player, outcomes, to, limit - 1)
-      successors_are_right(game, player, outcomes, to, limit - 1)
-    }
+    if limit > 0 { successors_are_right(game, player, outcomes, to, limit - 1) }
   }
 }
 
@@ -63,6 +60,7 @@ proof fn shortest_dispute_is_real(
   successors_are_right(game, player, outcomes, state, distance)
 }
 
+// By induction on the distance, outcomes that nothing disputes are the true ones.
 proof fn undisputed_outcomes_are_right(game: DrawGame, player: Player, outcomes: [Outcome]) {
   require all_agree_below(game, player, outcomes, Int.max_value() + 1)
   claim every state, outcome in outcomes { perfect.is_right_about(game, player, state, outcome) }

@@ -88,10 +88,8 @@ proof fn described_move_loses_no_ground<S: Ordered + Copy + Owned>(
     and solution.outcome_of(to) is some(later)
     and perfect.is_no_worse(player, earlier, later, 1)
 
-  states_have_their_numbers(game.states)
   if game.states.find(from) is some(source) and moves(from).find(to) is some(at) {
     target = game.numbered.arena.moves.successors(source)[at]
-    prove game.states[target] == to
     perfect.move_loses_no_ground(game.numbered, solution.numbered.outcomes, player, source, target)
   }
 }
@@ -118,12 +116,10 @@ internal proof fn described_state_is_solved<S: Ordered + Copy + Owned>(
   }
 
   if game.states.find(state) is some(number) {
-    prove perfect.is_best_move(game.numbered, number, solution.numbered.choices[number])
     if perfect.moves_from(game.numbered, number).size == 0 {
+      // It's a draw just if neither player has won.
       perfect.ending_is_outcome(game.numbered, solution.numbered.outcomes, :hero, number)
       perfect.ending_is_outcome(game.numbered, solution.numbered.outcomes, :rival, number)
-    } else {
-      perfect.some_move_is_best(game.numbered, solution.numbered.outcomes, number)
     }
   }
 }
@@ -196,7 +192,6 @@ proof fn kept_claims_are_wins(
           == every ending: DrawEnding { not breaks(game, player, claimed, choices, play, ending) }
       }
   } by {
-    plays_are_shared(game, decided, player, claimed, choices, play)
     if is_play(game, player, choices, play) {
       broken_plays_go_badly(game, decided, player, claimed, choices, play)
     }

@@ -45,7 +45,6 @@ pub proof fn outcomes_show_best_moves(game: DrawGame, outcomes: [Outcome], state
   if is_best_move(game, state, to) {
     if outcomes[state] is :win(winner, distance) {
       chance_is_kept(game, outcomes, winner, state, to, distance)
-      chance_is_kept(game, outcomes, winner, state, to, distance - 1)
     } else if outcomes[to] is :win(winner, distance) {
       chance_is_kept(game, outcomes, winner, state, to, distance + 1)
     }
@@ -79,9 +78,6 @@ pub proof fn outcomes_agree(
     == imply_win_within(game, outcomes, player, state, limit)
 
   prove is_win_within(outcomes[state], player, limit) == can_win_within(game, player, state, limit)
-  prove every to in moves_from(game, state) {
-    is_win_within(outcomes[to], player, limit - 1) == can_win_within(game, player, to, limit - 1)
-  }
 }
 
 // What `can_win_within` would be, if the successors' outcomes were right.
@@ -113,6 +109,7 @@ pub proof fn some_move_is_best(game: DrawGame, outcomes: [Outcome], state: Int) 
     outcomes_agree(game, outcomes, winner, state, distance)
     outcomes_agree(game, outcomes, winner, state, distance - 1)
   } else {
+    // The owner has no winning move, and not all of their moves lose.
     outcomes_agree(game, outcomes, :hero, state, Int.max_value())
     outcomes_agree(game, outcomes, :rival, state, Int.max_value())
   }
@@ -131,13 +128,6 @@ pub proof fn move_loses_no_ground(
   claim is_no_worse(player, outcomes[from], outcomes[to], 1)
 
   outcomes_show_best_moves(game, outcomes, from, to)
-  if outcomes[from] is :win(winner, distance) {
-    outcomes_agree(game, outcomes, winner, from, distance)
-  }
-
-  if outcomes[to] is :win(winner, distance) {
-    outcomes_agree(game, outcomes, winner, from, distance + 1)
-  }
 }
 
 // Over this many moves, the player's win has come as much nearer, and their opponent's no more.
@@ -158,7 +148,4 @@ pub proof fn ending_is_outcome(game: DrawGame, outcomes: [Outcome], player: Play
   } else {
     not is_win_within(outcomes[state], player, Int.max_value())
   }
-
-  outcomes_agree(game, outcomes, player, state, 0)
-  outcomes_agree(game, outcomes, player, state, Int.max_value())
 }

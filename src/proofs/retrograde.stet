@@ -94,9 +94,6 @@ proof fn predecessors_match(game: DrawGame, predecessors: Predecessors, to: u32)
   claim every from in predecessors.of_state(to) { from < game.state_count() }
 
   predecessors.match_moves(game.giving_draws_to(:hero), to)
-  prove every from: u32 {
-    plays.moves_from(game.giving_draws_to(:hero), from) == moves_from(game, from)
-  }
 
   prove every from in predecessors.of_state(to) { moves_from(game, from).count_of(to) > 0 } by {
     prove predecessors.of_state(to).count_of(from) > 0
@@ -136,32 +133,13 @@ proof fn Search.first_is_waiting(self, state: u32, rest: [u32], next: [u32]) {
   claim state < @distances.size and @distances[state] is none
 }
 
-proof fn Search.queue_moves_on(
-  self,
-  before: Search,
-  state: u32,
-  distance: u32,
-  rest: [u32],
-  was: [u32],
-  next: [u32],
-) {
-  require before.has_queued([state] + rest + was), state < before.distances.size
-  require @distances == before.distances.with_item_at(state, distance)
-  require are_added(before.needed, @needed, was, next)
-  require every at, wins in @needed { wins <= before.needed[at] }
-  claim @has_queued(rest + next)
-}
-
 // Once all the shorter distances are found, a state needs no more wins just if it's won by now.
 proof fn Search.counts_show_wins(self, distance: u32, state: Int) {
   require @has_found_below(distance), @has_counted(), perfect.is_state(@game, state)
   claim (@needed[state] == 0) == @can_win(state, distance)
 
   moves = moves_from(@game, state)
-  found = count_found(@distances, moves)
   prove every to in moves { is_found(@distances, to) == @can_win(to, distance - 1) }
-  prove (found > 0) == any to in moves { is_found(@distances, to) }
-  prove (found >= moves.size) == every to in moves { is_found(@distances, to) }
 }
 
 proof fn Search.layer_is_found(self, before: Search, distance: u32) {
@@ -203,9 +181,7 @@ proof fn Search.all_are_found(self, distance: u32) {
   prove every state in 0..@game.state_count() {
     @can_win(state, distance) == @can_win(state, distance - 1)
   } by {
-    prove @needed.get(u32(state)) != 0 or is_found(@distances, u32(state))
     @counts_show_wins(distance, state)
-    perfect.more_moves_do_no_harm(@game, @player, state, distance - 1, distance)
   }
 
   prove every state, found in @distances {

@@ -1,7 +1,14 @@
 # Notes
 
 ## Open questions
-None.
+1. **What should happen to preferences that would lose the game?** The ticket says to make every
+   preferred move that's legal and goes to a state that its owner wins. But such moves can close a loop
+   that the owner loses. In the ticket's reachability game, give 1 a move to itself and prefer it: the
+   hero never gets to 0. Or prefer that the lift always stays put. That would break rules 2 and 4, so
+   the rules come first, and a preference on the loop is passed over, with no error. Is that right?
+2. **Must a large game pass over no more than it has to?** Making sure takes another solve for each
+   preference that's passed over, which would break rule 6. So that's only done in full for small games
+   (README.md has the size). A large one may pass over more of a loop's preferences than it had to.
 
 ## Rules that must always hold
 1. In a reachability, safety or parity game, every state has exactly one winner. In a game with draws,
@@ -21,10 +28,15 @@ None.
    distance d, I win within d moves.
 9. If I make the best moves from a state that I lose at distance d, nobody can beat me in fewer than d
    moves.
+10. My preferences never change who wins a state.
+11. If I prefer nothing anywhere, I get just the solution that I get without a preference.
 
 ## Other rules
 - In a game without draws, a winning move is one that's sure to win, and needn't be the quickest.
-- The same game always gets the same solution.
+- The same game, with the same preferences, always gets the same solution.
+- If I can win from a state while making all my preferred moves that are legal and go to states that I
+  win, its preferred move is made. Where they clash, only those on a loop that I'd lose are passed over.
+- My preference is asked at most once for each state, and only where its owner wins and play goes on.
 - When a solution of a game with draws is rejected for a wrong state, that state's own outcome, distance
   or move is wrong. A state that's right is never named just because its neighbor is wrong.
 - States that are equal are one state, so 0.0 and -0.0 are.

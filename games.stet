@@ -16,6 +16,7 @@ import ./src/defeats
 import ./src/numbered
 import ./src/perfect
 import ./src/plays
+import ./src/preferences
 import ./src/retrograde
 import ./src/solver
 
@@ -180,6 +181,22 @@ pub fn Game.solve(self) -> Solution<S> {
   solution = Solution { states: @states, numbered: solver.solve(@numbered) }
   proof answers_carry_over(self, solution)
   solution
+}
+
+// Solves the game, making the moves that `preference` gives for either player. One is passed over
+// if it isn't a legal move to a state that its owner wins, or to break a loop that they'd lose.
+// `preference` is only called where the owner wins and play goes on, and once for each such state.
+pub fn Game.solve_preferring(self, preference: fn(S) -> S?) -> Solution<S> {
+  numbered = preferences.follow(@numbered, solver.solve(@numbered), number => {
+    @move_to(number, try preference(@states[number]))
+  })
+
+  Solution { states: @states, numbered }
+}
+
+// The number of a state, if there's a move to it. Searching the moves keeps a solve linear.
+fn Game.move_to(self, from: Size, state: S) -> u32? {
+  @numbered.arena.moves.successors(from).first_where(to => @states[to] == state)
 }
 
 // Checks that a strategy, from whatever source, wins against any opponent from each state of a

@@ -1,0 +1,90 @@
+// Solving with a preference, in small games whose answers are worked out by hand.
+
+import games { Arena, Game, Player, Solution }
+
+fn arena_of(moves: [List<Int>], rivals: [Int]) -> Arena<Int> {
+  Arena<Int>.new(
+    List.filled_by(moves.size, state => state),
+    state => if rivals.has(state) { :rival } else { :hero },
+    state => moves[state],
+  )
+}
+
+// The only target is 0.
+fn reach_0(moves: [List<Int>], rivals: [Int]) -> Game<Int> {
+  arena_of(moves, rivals).reachability(state => state == 0)
+}
+
+fn seven_states() -> Game<Int> {
+  reach_0([[1], [0], [0, 1], [0, 1, 2, 4], [3, 5, 6], [5], []], [2, 4])
+}
+
+// Solves with these (from, to) preferences, and has the checker accept the solution.
+fn preferring(game: Game<Int>, wishes: [(Int, Int)]) -> Solution<Int> {
+  solution = game.solve_preferring(state => wishes.first_where(wish => wish.0 == state)?.1)
+  game.check(solution)
+  expect Player.all.all(player => solution.region(player) == game.solve().region(player))
+  solution
+}
+
+// Every move that a solution makes, in order.
+fn moves_of(solution: Solution<Int>) -> List<(Int, Int)> {
+  states = (solution.region(:hero) + solution.region(:rival)).sorted()
+  states.filter_map(state => (state, try solution.winning_move(state)))
+}
+
+test "both players make their preferred moves" {
+  (heros, rivals) = each((2, 6), (1, 5))
+  solution = preferring(seven_states(), [(3, heros), (4, rivals)])
+  expect solution.region(:hero) == [0, 1, 2, 3] and solution.region(:rival) == [4, 5, 6]
+  expect moves_of(solution) == [(1, 0), (3, heros), (4, rivals)]
+}
+
+test "a preference that's illegal, unknown, the opponent's or a loser's is passed over" {
+  wishes = each<List<(Int, Int)>>([(3, 4), (4, 3)], [(1, 2), (2, 1), (3, 99), (5, 5)])
+  expect moves_of(preferring(seven_states(), wishes)) is [(1, 0), (3, 0 | 1 | 2), (4, 5 | 6)]
+}
+
+test "a preference isn't asked where play is over, or twice" {
+  var asked = List<Int>()
+  solution = seven_states().solve_preferring(state => {
+    if state == 0 or state == 6 { panic("play is over") }
+    asked.push(state)
+    none
+  })
+
+  expect asked.sorted() == [1, 3, 4]
+  expect moves_of(solution) == moves_of(seven_states().solve())
+}
+
+test "a safe move can be preferred, and an unsafe one can't" {
+  game = arena_of([[1, 0, 2], [0], []], [1]).safety(state => state != 2)
+  expect preferring(game, [(0, 0)]).winning_move(0) == 0
+  expect preferring(game, [(0, 1)]).winning_move(0) == 1
+  expect preferring(game, [(0, 2)]).winning_move(0) is some(0 | 1)
+}
+
+test "either winning loop of a parity game can be preferred" {
+  game = arena_of([[1, 2, 3], [0], [0], [3]], [1, 2, 3]).parity(state => [1, 2, 4, 3][state])
+  expect game.solve().region(:hero) == [0, 1, 2]
+  expect preferring(game, [(0, 1)]).winning_move(0) == 1
+  expect preferring(game, [(0, 2)]).winning_move(0) == 2
+  expect preferring(game, [(0, 3)]).winning_move(0) is some(1 | 2)
+}
+
+test "a state with no preference changes its move, to make way for one that has" {
+  // Without a preference, 2 moves to 1.
+  game = reach_0([[], [0, 2], [1, 3], [4], [0]], [])
+  expect moves_of(preferring(game, [(1, 2)])) == [(1, 2), (2, 3), (3, 4), (4, 0)]
+}
+
+test "a preference for waiting forever is passed over, and one elsewhere isn't" {
+  game = reach_0([[], [0, 1], [0, 3], [0]], [])
+  expect moves_of(preferring(game, [(1, 1), (2, 3)])) == [(1, 0), (2, 3), (3, 0)]
+}
+
+test "a preferred state only has to equal one of the game's" {
+  game = Arena([0.0, 1.0], _ => :hero, _ => [1.0, 0.0]).safety(_ => true)
+  expect game.solve_preferring(_ => -0.0).winning_move(1.0) == 0.0
+  expect game.solve_preferring(_ => 0.0 / 0.0).winning_move(1.0) is not none
+}

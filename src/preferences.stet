@@ -6,12 +6,13 @@
 import graph { Graph }
 import ./numbered { Arena, Game, Player, Solution }
 import ./solver
+import ./untangling
 
 // `preference` gives a legal move, or none. It's asked only where the solution has a move.
 pub fn follow(game: Game, plain: Solution, preference: fn(Size) -> u32?) -> Solution {
   var solution = plain
   for player in Player.all {
-    solution = grant(game, player, solution, wishes_of(game, player, plain, preference))
+    solution = grant_most(game, player, solution, wishes_of(game, player, plain, preference))
   }
 
   solution
@@ -33,11 +34,31 @@ fn wishes_of(
   wishes
 }
 
-// Switches to a strategy that makes all the wishes, at each state from which one wins.
-fn grant(game: Game, player: Player, take solution: Solution, wishes: [u32?]) -> Solution {
+// Makes all the wishes if that wins, and otherwise all but some that are on losing loops.
+fn grant_most(game: Game, player: Player, take solution: Solution, wishes: [u32?]) -> Solution {
   if passed_over(solution, wishes).is_empty() { return solution }
 
-  wishful = solver.solve(narrowed(game, wishes))
+  solution = grant(game, player, solution, wishes, _ => true)
+  if passed_over(solution, wishes).is_empty() { return solution }
+
+  kept = untangling.untangle(game, player, solution, wishes)
+  grant(game, player, solution, wishes, state => kept[state] is not none)
+}
+
+// Tries some more wishes, along with those that are made already. It switches to a strategy that
+// makes all of those, at each state from which one wins.
+fn grant(
+  game: Game,
+  player: Player,
+  take solution: Solution,
+  wishes: [u32?],
+  is_tried: fn(Size) -> Bool,
+) -> Solution {
+  tried = List<u32?>.filled_by(wishes.size, state => {
+    if is_tried(state) or solution.choices[state] == wishes[state] { wishes[state] } else { none }
+  })
+
+  wishful = solver.solve(narrowed(game, tried))
   for state, owner in game.arena.owners {
     if owner == player and wishful.winners[state] == player {
       solution.choices[state] = wishful.choices[state]

@@ -88,3 +88,26 @@ test "a preferred state only has to equal one of the game's" {
   expect game.solve_preferring(_ => -0.0).winning_move(1.0) == 0.0
   expect game.solve_preferring(_ => 0.0 / 0.0).winning_move(1.0) is not none
 }
+
+test "one preference of a loop is passed over, and none that leads to the loop" {
+  game = reach_0([[], [0, 2], [0, 3], [0, 4], [0, 2]], [])
+  made = moves_of(preferring(game, [(1, 2), (2, 3), (3, 4), (4, 2)]))
+  expect made.has((1, 2)) and made.count(move => move.1 == 0) == 1
+}
+
+test "a preference is passed over if the opponent could close a loop with it" {
+  game = reach_0([[], [0, 2], [0, 1], [0, 2]], [2])
+  expect moves_of(preferring(game, [(1, 2), (3, 2)])) == [(1, 0), (3, 2)]
+}
+
+test "the rival of a safety game can't put off the unsafe state forever" {
+  game = arena_of([[], [0, 1], [0, 1]], [1, 2]).safety(state => state != 0)
+  expect moves_of(preferring(game, [(1, 1), (2, 1)])) == [(1, 0), (2, 1)]
+}
+
+test "a preferred loop is kept if its owner wins it, even beside one that they lose" {
+  // The rival's 0 can go to 1, which may wait, or to 2, which has a loop with 3.
+  arena = arena_of([[1, 2], [0, 1], [0, 3], [0, 2]], [0])
+  game = arena.parity(state => [4, 1, 1, 2][state])
+  expect moves_of(preferring(game, [(1, 1), (2, 3), (3, 2)])) == [(1, 0), (2, 3), (3, 2)]
+}

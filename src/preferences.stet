@@ -8,6 +8,10 @@ import ./numbered { Arena, Game, Player, Solution }
 import ./solver
 import ./untangling
 
+// How many states and moves may be solved, in all, to give a player's wishes a second try. Trying
+// each one would take quadratic time, so a large game gets few tries or none.
+const retry_budget = 5_000_000
+
 // `preference` gives a legal move, or none. It's asked only where the solution has a move.
 pub fn follow(game: Game, plain: Solution, preference: fn(Size) -> u32?) -> Solution {
   var solution = plain
@@ -42,7 +46,15 @@ fn grant_most(game: Game, player: Player, take solution: Solution, wishes: [u32?
   if passed_over(solution, wishes).is_empty() { return solution }
 
   kept = untangling.untangle(game, player, solution, wishes)
-  grant(game, player, solution, wishes, state => kept[state] is not none)
+  solution = grant(game, player, solution, wishes, state => kept[state] is not none)
+
+  // That may have given up a wish whose loops were all broken later on.
+  tries = retry_budget / (game.state_count() + game.move_count())
+  for retried in passed_over(solution, wishes).first_items(tries) {
+    solution = grant(game, player, solution, wishes, state => state == retried)
+  }
+
+  solution
 }
 
 // Tries some more wishes, along with those that are made already. It switches to a strategy that

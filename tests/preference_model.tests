@@ -91,6 +91,22 @@ test "a preferred move is made wherever its owner can win by making all of their
   }
 }
 
+test "no preference that's passed over could have been made along with those that are" {
+  goal = each(Goal.all)
+  var rng = random.new(4)
+  for round in 0..4000 {
+    wishful = Wishful.random(edit rng, goal, 4 + round % 8)
+    made = wishful.moves_in(wishful.solve())
+    for player in Player.all {
+      usable = wishful.usable(player)
+      kept = usable.filter(state => made[state] == wishful.preferred[state])
+      for state in usable {
+        expect kept.has(state) or not wishful.can_win(player, kept + [state], state)
+      }
+    }
+  }
+}
+
 test "preferring nothing gives the plain solution, and asks once where that has a move" {
   goal = each(Goal.all)
   var rng = random.new(3)

@@ -111,3 +111,12 @@ test "a preferred loop is kept if its owner wins it, even beside one that they l
   game = arena.parity(state => [4, 1, 1, 2][state])
   expect moves_of(preferring(game, [(1, 1), (2, 3), (3, 2)])) == [(1, 0), (2, 3), (3, 2)]
 }
+
+test "a preference is kept if its loop has to be broken elsewhere anyway" {
+  // The rival's 3 can go to 1 or 2, so moving there from either of them would lose. One prefers
+  // that, and the other prefers to move to the first.
+  (first, second) = each((1, 2), (2, 1))
+  game = reach_0([[], [0, 2, 3], [0, 1, 3], [1, 2]], [3])
+  solution = preferring(game, [(first, 3), (second, first)])
+  expect solution.winning_move(first) == 0 and solution.winning_move(second) == first
+}

@@ -53,6 +53,13 @@ fn Lift.stopped_at(self, floor: Int) -> Lift {
   next
 }
 
+// Any move would win when no call is waiting, but the lift may as well stay put.
+fn stay_if_idle(lift: Lift) -> Lift? {
+  if lift.is_idle() { lift.stopped_at(lift.floor) } else { none }
+}
+
+fn Lift.is_idle(self) -> Bool { @is_controllers_turn and not @calls.has(true) }
+
 // A controller that looks reasonable: it heads for the nearest call.
 fn nearest_first(lift: Lift) -> Lift {
   waiting = List.filled_by(floor_count, floor => floor).filter(floor => lift.calls[floor])
@@ -69,7 +76,7 @@ fn main() {
     Console.print("Going to the nearest call can leave floor {ignored} waiting forever.")
   }
 
-  controller = game.solve()
+  controller = game.solve_preferring(stay_if_idle)
   game.check(controller)
 
   var lift = start, stops = List<Int>()
@@ -79,4 +86,8 @@ fn main() {
   }
 
   Console.print("With every button held down, the synthesised controller stops at {stops}.")
+
+  idle = Lift { floor: 2 }.pressed(0)
+  next = controller.winning_move(idle) else panic("a lift can answer every call")
+  Console.print("With no call waiting at floor {idle.floor}, its next stop is floor {next.floor}.")
 }

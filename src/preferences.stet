@@ -8,8 +8,8 @@ import ./numbered { Arena, Game, Player, Solution }
 import ./solver
 import ./untangling
 
-// How many states and moves may be solved, in all, to give a player's wishes a second try. Trying
-// each one would take quadratic time, so a large game gets few tries or none.
+// How much work may go into second tries of a player's wishes. To try each one would take quadratic
+// time, so a large game gets few tries or none.
 const retry_budget = 5_000_000
 
 // `preference` gives a legal move, or none. It's asked only where the solution has a move.
@@ -49,12 +49,19 @@ fn grant_most(game: Game, player: Player, take solution: Solution, wishes: [u32?
   solution = grant(game, player, solution, wishes, state => kept[state] is not none)
 
   // That may have given up a wish whose loops were all broken later on.
-  tries = retry_budget / (game.state_count() + game.move_count())
-  for retried in passed_over(solution, wishes).first_items(tries) {
+  for retried in passed_over(solution, wishes).first_items(affordable_tries(game)) {
     solution = grant(game, player, solution, wishes, state => state == retried)
   }
 
   solution
+}
+
+// A try is a solve, which is reckoned as a pass over the game for each distinct priority.
+fn affordable_tries(game: Game) -> Size {
+  var priorities = Set<Int>()
+  for state in 0..game.state_count() { priorities.add(game.priority(state)) }
+
+  retry_budget / (game.state_count() + game.move_count()) / priorities.size
 }
 
 // Tries some more wishes, along with those that are made already. It switches to a strategy that

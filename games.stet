@@ -164,7 +164,7 @@ pub type Game<S: Ordered + Copy + Owned> { states: Frozen<List<S>>, numbered: nu
 pub fn Game.solve(self) -> Solution<S> {
   // Each state's winner can't be beaten from there.
   claim plays.is_solved(@numbered, result.numbered) and identical(result.states, @states)
-  claim @is_solved_by(result)
+  claim @is_solved_by(result), plays.has_no_stray_choices(@numbered, result.numbered)
 
   // No move is called winning where its player can't force a win, or the play is over.
   claim every number, state in @states {
@@ -187,16 +187,34 @@ pub fn Game.solve(self) -> Solution<S> {
 // if it isn't a legal move to a state that its owner wins, or to break a loop that they'd lose.
 // `preference` is only called where the owner wins and play goes on, and once for each such state.
 pub fn Game.solve_preferring(self, preference: fn(S) -> S?) -> Solution<S> {
-  numbered = preferences.follow(@numbered, solver.solve(@numbered), number => {
-    @move_to(number, try preference(@states[number]))
-  })
+  // Whatever is preferred, each state's winner can't be beaten from there.
+  claim plays.is_solved(@numbered, result.numbered) and identical(result.states, @states)
+  claim @is_solved_by(result), plays.has_no_stray_choices(@numbered, result.numbered)
 
-  Solution { states: @states, numbered }
+  // Preferences change no winner, and without any they change nothing.
+  claim result.numbered.winners == @solve().numbered.winners
+  claim if every state in @states { preference(state) is none } { identical(result, @solve()) }
+
+  plain = @solve()
+  var preferred = List<u32?>.filled(@states.size, none)
+  for number, choice in plain.numbered.choices {
+    invariant preferences.are_legal(@numbered, preferred)
+    invariant every at, move in preferred { move is none or preference(@states[at]) is not none }
+
+    if choice is not none { preferred[number] = @preferred_move(number, preference) }
+  }
+
+  numbered = preferences.follow(@numbered, plain.numbered, preferred)
+  solution = Solution { states: @states, numbered }
+  proof answers_carry_over(self, solution)
+  solution
 }
 
-// The number of a state, if there's a move to it. Searching the moves keeps a solve linear.
-fn Game.move_to(self, from: Size, state: S) -> u32? {
-  @numbered.arena.moves.successors(from).first_where(to => @states[to] == state)
+// A state's preferred move, if it's legal. Searching its moves, and not all the states, keeps a
+// solve linear.
+fn Game.preferred_move(self, from: Size, preference: fn(S) -> S?) -> u32? {
+  wish = try preference(@states[from])
+  @numbered.arena.moves.successors(from).first_where(to => @states[to] == wish)
 }
 
 // Checks that a strategy, from whatever source, wins against any opponent from each state of a

@@ -20,6 +20,17 @@ pub spec fn has_no_stray_choices(game: Game, solution: Solution) -> Bool {
   }
 }
 
+// No play leaves a winner's states while they follow the solution's choices.
+pub spec fn keeps_winners(game: Game, solution: Solution) -> Bool {
+  opaque
+
+  every from, winner in solution.winners {
+    every to: Int {
+      if allows(game, winner, solution.choices, from, to) { solution.winners.get(to) == winner }
+    }
+  }
+}
+
 // However the opponent moves, no play from `start` goes wrong for a player who follows `choices`.
 // That covers endless plays too: the highest priority that recurs in one is the highest on some
 // loop.

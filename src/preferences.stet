@@ -3,8 +3,11 @@
 // A move to a state that the player wins needn't be a winning move, since such moves can close a
 // loop that the player loses. So wishes are tried by solving a game that has no other moves there.
 
+part proofs/preferences
+
 import graph { Graph }
 import ./numbered { Arena, Game, Player, Solution }
+import ./plays
 import ./solver
 import ./untangling
 
@@ -12,34 +15,35 @@ import ./untangling
 // time, so a large game gets few tries or none.
 const retry_budget = 5_000_000
 
-// `preference` gives a legal move, or none. It's asked only where the solution has a move.
-pub fn follow(game: Game, plain: Solution, preference: fn(Size) -> u32?) -> Solution {
-  var solution = plain
-  for player in Player.all {
-    solution = grant_most(game, player, solution, wishes_of(game, player, plain, preference))
-  }
+// `preferred` has a legal move, or none, for each state.
+pub fn follow(game: Game, plain: Solution, preferred: [u32?]) -> Solution {
+  proved require is_sound(game, plain), are_legal(game, preferred)
+  claim is_sound(game, result), result.winners == plain.winners
+  claim if every move in preferred { move is none } { result == plain }
 
-  solution
+  heros = grant_most(game, :hero, plain, wishes_of(game, :hero, plain, preferred))
+  grant_most(game, :rival, heros, wishes_of(game, :rival, plain, preferred))
 }
 
 // The player's preferred moves from the states that they win to others that they win.
-fn wishes_of(
-  game: Game,
-  player: Player,
-  solution: Solution,
-  preference: fn(Size) -> u32?,
-) -> List<u32?> {
-  var wishes = List<u32?>.filled(game.state_count(), none)
-  for state, owner in game.arena.owners {
-    if owner != player or solution.choices[state] is none { continue }
-    if preference(state) is some(to) and solution.winners[to] == player { wishes[state] = to }
-  }
+fn wishes_of(game: Game, player: Player, solution: Solution, preferred: [u32?]) -> List<u32?> {
+  proved require is_sound(game, solution), are_legal(game, preferred)
+  claim are_wishes_of(game, player, result)
+  claim every state, wish in result { wish is none or wish == preferred[state] }
 
-  wishes
+  List<u32?>.filled_by(preferred.size, state => {
+    to = try preferred[state]
+    is_theirs = game.arena.owners[state] == player and solution.winners[state] == player
+    if is_theirs and solution.winners[to] == player { to } else { none }
+  })
 }
 
 // Makes all the wishes if that wins, and otherwise all but some that are on losing loops.
 fn grant_most(game: Game, player: Player, take solution: Solution, wishes: [u32?]) -> Solution {
+  proved require is_sound(game, solution), are_wishes_of(game, player, wishes)
+  claim is_sound(game, result), result.winners == (old solution).winners
+  claim if every wish in wishes { wish is none } { result == old solution }
+
   if passed_over(solution, wishes).is_empty() { return solution }
 
   solution = grant(game, player, solution, wishes, _ => true)
@@ -69,28 +73,51 @@ fn affordable_tries(game: Game) -> Size {
 fn grant(
   game: Game,
   player: Player,
-  take solution: Solution,
+  solution: Solution,
   wishes: [u32?],
   is_tried: fn(Size) -> Bool,
 ) -> Solution {
+  proved require is_sound(game, solution), are_wishes_of(game, player, wishes)
+  claim is_sound(game, result), result.winners == solution.winners
+
   tried = List<u32?>.filled_by(wishes.size, state => {
     if is_tried(state) or solution.choices[state] == wishes[state] { wishes[state] } else { none }
   })
 
-  wishful = solver.solve(narrowed(game, tried))
-  for state, owner in game.arena.owners {
-    if owner == player and wishful.winners[state] == player {
-      solution.choices[state] = wishful.choices[state]
-    }
+  narrow = narrowed(game, tried)
+  wishful = solver.solve(narrow)
+  choices = List<u32?>.filled_by(wishes.size, state => {
+    is_switched = game.arena.owners[state] == player and wishful.winners[state] == player
+    if is_switched { wishful.choices[state] } else { solution.choices[state] }
+  })
+
+  after = Solution { winners: copy solution.winners, choices }
+  spec switch = Switch {
+    game,
+    narrow,
+    player,
+    wishes: tried,
+    before: solution,
+    wishful,
+    choices: after.choices,
   }
 
-  solution
+  proof switch_is_sound(switch, after)
+  after
 }
 
 // The states that have a wish, and a different move.
 fn passed_over(solution: Solution, wishes: [u32?]) -> List<Size> {
+  proved require wishes.size == solution.choices.size
+  claim result.is_empty()
+    == every state, wish in wishes { wish is none or solution.choices[state] == wish }
+
   var states = List<Size>()
   for state, wish in wishes {
+    invariant states.is_empty() == every done in 0..state {
+      wishes[done] is none or solution.choices[done] == wishes[done]
+    }
+
     if wish is not none and solution.choices[state] != wish { states.push(state) }
   }
 
@@ -99,12 +126,28 @@ fn passed_over(solution: Solution, wishes: [u32?]) -> List<Size> {
 
 // The game in which a state that has a wish has no other move.
 fn narrowed(game: Game, wishes: [u32?]) -> Game {
+  proved require are_legal(game, wishes)
+  claim is_narrowed(result, game, wishes)
+
   var moves = Graph.new()
   for state, wish in wishes {
+    invariant moves.node_count == state, moves.first_edge(state) == moves.targets.size
+    invariant every from in 0..state {
+      moves.first_edge(from) <= moves.first_edge(from + 1) <= moves.targets.size
+    }
+
+    invariant every from in 0..state { moves.successors(from) == moves_left(game, wishes, from) }
+
+    spec before = moves
     if wish is some(to) {
       moves.add(to)
     } else {
-      for to in game.arena.moves.successors(state) { moves.add(to) }
+      targets = game.arena.moves.successors(state)
+      for done, to in targets {
+        invariant moves.targets == before.targets + targets[..done]
+
+        moves.add(to)
+      }
     }
 
     moves.end_node()

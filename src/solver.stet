@@ -10,7 +10,7 @@ import ./proofs/loops { favors, priority_of }
 pub fn solve(game: Game) -> Solution {
   // Each state's winner can't be beaten from there.
   claim plays.is_solved(game, result), plays.are_below(result.choices, game.state_count())
-  claim plays.has_no_stray_choices(game, result)
+  claim plays.has_no_stray_choices(game, result), plays.keeps_winners(game, result)
 
   // It always gets to an answer.
   claim never panics
@@ -421,7 +421,7 @@ fn Solver.choose_any_move(edit self, state: u32, start: Size) {
 fn Solver.into_solution(take self) -> Solution {
   proved require @is_settled(0, @order.size)
   claim plays.is_solved(@game, result), plays.are_below(result.choices, @order.size)
-  claim plays.has_no_stray_choices(@game, result)
+  claim plays.has_no_stray_choices(@game, result), plays.keeps_winners(@game, result)
 
   spec before = self
   for state, owner in @game.arena.owners {
@@ -429,5 +429,6 @@ fn Solver.into_solution(take self) -> Solution {
   }
 
   proof before.winners_win(@choices)
+  proof before.winners_are_kept(Solution { winners: @winners, choices: @choices })
   Solution { winners: @winners, choices: @choices }
 }

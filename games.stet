@@ -195,24 +195,61 @@ pub fn Game.solve_preferring(self, preference: fn(S) -> S?) -> Solution<S> {
   claim result.numbered.winners == @solve().numbered.winners
   claim if every state in @states { preference(state) is none } { identical(result, @solve()) }
 
+  // A preferred move is made wherever its owner can win while making all of theirs.
+  claim every player: Player {
+    preferences.is_followed(@numbered, result.numbered, @choices_of(preference), player)
+  }
+
+  // The preference is never asked where play is over, or twice about one state.
+  claim before Game.preferred_move(_, number, _) {
+    not plays.is_over(@numbered, number) and Game.preferred_move(from: number) never called
+  } except [preference]
+
   plain = @solve()
   var preferred = List<u32?>.filled(@states.size, none)
   for number, choice in plain.numbered.choices {
     invariant preferences.are_legal(@numbered, preferred)
     invariant every at, move in preferred { move is none or preference(@states[at]) is not none }
+    invariant every at in 0..number {
+      if plain.numbered.choices[at] is not none {
+        preferred[at]
+          == preferences.if_legal(@numbered, at, choice_of(@states, preference(@states[at])))
+      }
+    }
+
+    invariant every at in 0..@states.size {
+      preferred[at] is none or (at < number and plain.numbered.choices[at] is not none)
+    }
+
+    invariant every Game.preferred_move(_, asked, _) returned _ { asked < number }
 
     if choice is not none { preferred[number] = @preferred_move(number, preference) }
   }
 
   numbered = preferences.follow(@numbered, plain.numbered, preferred)
   solution = Solution { states: @states, numbered }
-  proof answers_carry_over(self, solution)
+  proof {
+    answers_carry_over(self, solution)
+    preferences.only_usable_ones_matter(
+      @numbered,
+      plain.numbered,
+      solution.numbered,
+      preferred,
+      @choices_of(preference),
+    )
+  }
+
   solution
 }
 
 // A state's preferred move, if it's legal. Searching its moves, and not all the states, keeps a
 // solve linear.
 fn Game.preferred_move(self, from: Size, preference: fn(S) -> S?) -> u32? {
+  proved require from < @states.size
+  claim result
+    == preferences.if_legal(@numbered, from, choice_of(@states, preference(@states[from])))
+
+  proof states_have_their_numbers(@states)
   wish = try preference(@states[from])
   @numbered.arena.moves.successors(from).first_where(to => @states[to] == wish)
 }

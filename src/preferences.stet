@@ -20,16 +20,30 @@ pub fn follow(game: Game, plain: Solution, preferred: [u32?]) -> Solution {
   proved require is_sound(game, plain), are_legal(game, preferred)
   claim is_sound(game, result), result.winners == plain.winners
   claim if every move in preferred { move is none } { result == plain }
+  claim is_followed(game, result, preferred, :hero), is_followed(game, result, preferred, :rival)
 
-  heros = grant_most(game, :hero, plain, wishes_of(game, :hero, plain, preferred))
-  grant_most(game, :rival, heros, wishes_of(game, :rival, plain, preferred))
+  heros = wishes_of(game, :hero, plain, preferred)
+  rivals = wishes_of(game, :rival, plain, preferred)
+  halfway = grant_most(game, :hero, plain, heros)
+  spec first = halfway
+  solution = grant_most(game, :rival, halfway, rivals)
+  proof {
+    prove is_granted(game, :hero, solution, heros) by {
+      grant_is_kept(game, :hero, first, solution, heros)
+    }
+
+    granted_is_followed(game, solution, preferred, :hero, heros)
+    granted_is_followed(game, solution, preferred, :rival, rivals)
+  }
+
+  solution
 }
 
 // The player's preferred moves from the states that they win to others that they win.
 fn wishes_of(game: Game, player: Player, solution: Solution, preferred: [u32?]) -> List<u32?> {
   proved require is_sound(game, solution), are_legal(game, preferred)
   claim are_wishes_of(game, player, result)
-  claim every state, wish in result { wish is none or wish == preferred[state] }
+  claim are_usable(game, solution.winners, preferred, player, result)
 
   List<u32?>.filled_by(preferred.size, state => {
     to = try preferred[state]
@@ -43,9 +57,12 @@ fn grant_most(game: Game, player: Player, take solution: Solution, wishes: [u32?
   proved require is_sound(game, solution), are_wishes_of(game, player, wishes)
   claim is_sound(game, result), result.winners == (old solution).winners
   claim if every wish in wishes { wish is none } { result == old solution }
+  claim is_granted(game, player, result, wishes),
+    leaves_opponent(game, player, old solution, result)
 
   if passed_over(solution, wishes).is_empty() { return solution }
 
+  spec plain = solution
   solution = grant(game, player, solution, wishes, _ => true)
   if passed_over(solution, wishes).is_empty() { return solution }
 
@@ -54,6 +71,10 @@ fn grant_most(game: Game, player: Player, take solution: Solution, wishes: [u32?
 
   // That may have given up a wish whose loops were all broken later on.
   for retried in passed_over(solution, wishes).first_items(affordable_tries(game)) {
+    invariant is_sound(game, solution), solution.winners == plain.winners
+    invariant is_granted(game, player, solution, wishes),
+      leaves_opponent(game, player, plain, solution)
+
     solution = grant(game, player, solution, wishes, state => state == retried)
   }
 
@@ -79,6 +100,11 @@ fn grant(
 ) -> Solution {
   proved require is_sound(game, solution), are_wishes_of(game, player, wishes)
   claim is_sound(game, result), result.winners == solution.winners
+  claim leaves_opponent(game, player, solution, result)
+  claim if is_granted(game, player, solution, wishes) { is_granted(game, player, result, wishes) }
+  claim if every state in 0..wishes.size { is_tried(state) } {
+    is_granted(game, player, result, wishes)
+  }
 
   tried = List<u32?>.filled_by(wishes.size, state => {
     if is_tried(state) or solution.choices[state] == wishes[state] { wishes[state] } else { none }
@@ -102,7 +128,16 @@ fn grant(
     choices: after.choices,
   }
 
-  proof switch_is_sound(switch, after)
+  proof {
+    switch_is_sound(switch, after)
+    switch_grants(switch, after)
+    prove every state, wish in wishes {
+      if wish is not none and solution.choices[state] == wish { after.choices[state] == wish }
+    }
+
+    prove if every state in 0..wishes.size { is_tried(state) } { tried == wishes }
+  }
+
   after
 }
 

@@ -2,6 +2,84 @@
 
 part of preferences
 
+// If the player can win from a state while making all of their usable preferred moves, the solution
+// makes that state's.
+pub spec fn is_followed(game: Game, solution: Solution, preferred: [u32?], player: Player) -> Bool {
+  every strategy: List<u32?> {
+    if every state in 0..game.state_count() {
+      if is_usable(game, solution.winners, preferred, player, state) {
+        strategy.get(state) == preferred.get(state)
+      }
+    } {
+      every state in 0..game.state_count() {
+        if is_usable(game, solution.winners, preferred, player, state)
+            and plays.wins_from(game, player, strategy, state) {
+          solution.choices.get(state) == preferred.get(state)
+        }
+      }
+    }
+  }
+}
+
+// The player owns and wins the state, and prefers a legal move from it to a state that they win.
+pub spec fn is_usable(
+  game: Game,
+  winners: [Player],
+  preferred: [u32?],
+  player: Player,
+  state: Int,
+) -> Bool {
+  plays.is_turn_of(game, player, state)
+    and winners.get(state) == player
+    and preferred.get(state) is some(some(to))
+    and plays.has_move(game, state, to)
+    and winners.get(to) == player
+}
+
+// The wishes are just the player's usable preferred moves.
+spec fn are_usable(
+  game: Game,
+  winners: [Player],
+  preferred: [u32?],
+  player: Player,
+  wishes: [u32?],
+) -> Bool {
+  wishes.size == game.state_count() and every state, wish in wishes {
+    if is_usable(game, winners, preferred, player, state) {
+      preferred.get(state) == some(wish)
+    } else {
+      wish is none
+    }
+  }
+}
+
+// Each wish is made if the player can win from its state while making all of them.
+spec fn is_granted(game: Game, player: Player, solution: Solution, wishes: [u32?]) -> Bool {
+  every state, wish in wishes {
+    if wish is not none and can_win_with(game, player, wishes, state) {
+      solution.choices.get(state) == some(wish)
+    }
+  }
+}
+
+spec fn can_win_with(game: Game, player: Player, wishes: [u32?], start: Int) -> Bool {
+  opaque
+
+  any strategy: List<u32?> {
+    makes_all(strategy, wishes) and plays.wins_from(game, player, strategy, start)
+  }
+}
+
+spec fn makes_all(strategy: [u32?], wishes: [u32?]) -> Bool {
+  every state, wish in wishes { wish is none or strategy.get(state) == some(wish) }
+}
+
+spec fn leaves_opponent(game: Game, player: Player, before: Solution, after: Solution) -> Bool {
+  every state, owner in game.arena.owners {
+    owner == player or after.choices.get(state) == before.choices.get(state)
+  }
+}
+
 // All that `solve` promises of a solution.
 spec fn is_sound(game: Game, solution: Solution) -> Bool {
   plays.is_solved(game, solution)
@@ -169,4 +247,124 @@ proof fn Switch.holds_on(self, from: Int, to: Int) {
   prove plays.is_over(@narrow, from) == plays.is_over(@game, from)
 
   unfold plays.keeps_winners(@narrow, @wishful)
+}
+
+// A strategy that makes every wish wins the narrow game too, so the player switches there.
+proof fn switch_grants(switch: Switch, after: Solution) {
+  require switch.is_valid(), after.choices == switch.choices
+  claim is_granted(switch.game, switch.player, after, switch.wishes)
+  claim every state, wish in switch.wishes {
+    if wish is not none and switch.is_won(state) { after.choices[state] == wish }
+  }
+
+  prove every state, wish in switch.wishes {
+    if wish is not none and switch.is_won(state) { after.choices[state] == wish }
+  } by {
+    prove plays.is_play(switch.narrow, switch.player, switch.wishful.choices, [state])
+    prove plays.goes_well(switch.narrow, switch.player, switch.wishful.choices, [state])
+  }
+
+  prove every state in 0..switch.wishes.size {
+    if can_win_with(switch.game, switch.player, switch.wishes, state) { switch.is_won(state) }
+  } by {
+    prove every strategy: List<u32?> {
+      if makes_all(strategy, switch.wishes)
+          and plays.wins_from(switch.game, switch.player, strategy, state) {
+        switch.is_won(state)
+      }
+    } by {
+      switch.wins_narrow(strategy, state)
+      one_player_wins(switch.narrow, switch.player, strategy, switch.wishful.choices, state)
+    }
+
+    unfold can_win_with(switch.game, switch.player, switch.wishes, state)
+  }
+}
+
+proof fn Switch.wins_narrow(self, strategy: [u32?], start: Int) {
+  require are_wishes_of(@game, @player, @wishes), is_narrowed(@narrow, @game, @wishes)
+  require makes_all(strategy, @wishes), plays.wins_from(@game, @player, strategy, start)
+  claim plays.wins_from(@narrow, @player, strategy, start)
+
+  prove every play: List<Int> {
+    if plays.is_play(@narrow, @player, strategy, play) and play[0] == start {
+      plays.goes_well(@narrow, @player, strategy, play)
+    }
+  } by {
+    prove every state in play { plays.is_over(@narrow, state) == plays.is_over(@game, state) }
+    prove plays.is_play(@game, @player, strategy, play)
+    prove plays.goes_well(@game, @player, strategy, play)
+    prove plays.can_stand_at(@narrow, @player, strategy, play[play.size - 1])
+  }
+}
+
+proof fn grant_is_kept(
+  game: Game,
+  player: Player,
+  before: Solution,
+  after: Solution,
+  wishes: [u32?],
+) {
+  require are_wishes_of(game, player, wishes), is_granted(game, player, before, wishes)
+  require leaves_opponent(game, player.opponent(), before, after)
+  claim is_granted(game, player, after, wishes)
+}
+
+proof fn granted_is_followed(
+  game: Game,
+  solution: Solution,
+  preferred: [u32?],
+  player: Player,
+  wishes: [u32?],
+) {
+  require are_usable(game, solution.winners, preferred, player, wishes),
+    is_granted(game, player, solution, wishes)
+  claim is_followed(game, solution, preferred, player)
+
+  prove every strategy: List<u32?> {
+    every state in 0..game.state_count() {
+      if makes_all(strategy, wishes) and plays.wins_from(game, player, strategy, state) {
+        can_win_with(game, player, wishes, state)
+      }
+    }
+  } by {
+    unfold can_win_with(game, player, wishes, state)
+  }
+}
+
+// A preference that isn't legal, or is for a state that has no winning move, can't be used.
+pub proof fn only_usable_ones_matter(
+  game: Game,
+  plain: Solution,
+  solution: Solution,
+  asked: [u32?],
+  preferred: [u32?],
+) {
+  require plays.is_solved(game, plain), solution.winners == plain.winners
+  require asked.size == game.state_count(), preferred.size == game.state_count()
+  require every state, move in asked {
+    move
+      == if plain.choices[state] is none { none } else { if_legal(game, state, preferred[state]) }
+  }
+
+  require every player: Player { is_followed(game, solution, asked, player) }
+  claim every player: Player { is_followed(game, solution, preferred, player) } by {
+    prove every state, winner in plain.winners {
+      if plays.is_turn_of(game, winner, state) { plain.choices[state] is not none }
+    } by {
+      prove plays.is_play(game, winner, plain.choices, [state])
+      prove plays.goes_well(game, winner, plain.choices, [state])
+    }
+
+    prove every state in 0..game.state_count() {
+      if is_usable(game, solution.winners, asked, player, state)
+          or is_usable(game, solution.winners, preferred, player, state) {
+        asked.get(state) == preferred.get(state)
+      }
+    }
+  }
+}
+
+pub spec fn if_legal(game: Game, from: Int, move: u32?) -> u32? {
+  if move is some(to) and plays.has_move(game, from, to) { move } else { none }
 }

@@ -54,6 +54,19 @@ fn loops() {
   with_a_shortcut("pairs", million / 2, state => max(state ^ 1, 1))
 }
 
+// Every preference is for the rival's last state, which can move to any other. So they all clash,
+// in one component, and the way down to the target opens one state at a time.
+fn hub() {
+  last = million - 1
+  arena = Arena<Int>.new(
+    numbers(million),
+    state => if state == last { :rival } else { :hero },
+    state => if state == last { numbers(last) } else { [last, max(state - 1, 0)] },
+  )
+
+  expect_passed_over("hub", arena.reachability(state => state == 0), million - 2, _ => last)
+}
+
 // The target is the top left corner, and the hero prefers to go right, or to wait at the right
 // edge. One row has to lead back, and the edge has to lead to that row.
 fn grid() {
@@ -88,6 +101,7 @@ fn tangle() {
 
 fn main() {
   loops()
+  hub()
   grid()
   tangle()
 }

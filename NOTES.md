@@ -34,9 +34,6 @@
 ## Other rules
 - In a game without draws, a winning move is one that's sure to win, and needn't be the quickest.
 - The same game, with the same preferences, always gets the same solution.
-- If I can win from a state while making all my preferred moves that are legal and go to states that I
-  win, its preferred move is made. Where they clash, only those on a loop that I'd lose are passed over.
-- My preference is asked at most once for each state, and only where its owner wins and play goes on.
 - When a solution of a game with draws is rejected for a wrong state, that state's own outcome, distance
   or move is wrong. A state that's right is never named just because its neighbor is wrong.
 - States that are equal are one state, so 0.0 and -0.0 are.

@@ -35,7 +35,8 @@ fn main() {
 ```
 
 examples/stones.stet is a perfect opponent for a puzzle, examples/noughts_and_crosses.stet is one for
-either side of that game, and examples/lift.stet synthesises a lift controller that answers every call.
+either side of that game, and examples/lift.stet synthesises a lift controller that answers every call,
+and stays put when there are none.
 
 ## The rules
 The players are `:hero` and `:rival`. The owner of the token's state chooses the next move. Each of
@@ -63,6 +64,7 @@ A state can be of any type that's `Ordered`, can be copied and holds no borrows.
 | `Arena.explore(starts, owner, moves)` | The same, for all that the starts lead to. These states can't hold floats. |
 | `arena.states()` | Lists the states in order. |
 | `game.solve()` | Returns a `Solution`. |
+| `game.solve_preferring(preference)` | The same, with the moves that you prefer (see below). |
 | `solution.winner(state)` | Who can force a win from there, or none for an unknown state. |
 | `solution.region(player)` | All the states that a player wins. |
 | `solution.winning_move(state)` | Where the state's owner should move, or none if they can't force a win or the play is over. |
@@ -84,6 +86,38 @@ A region with an unknown state is refused before anything is asked.
 
 `explore` doesn't know the goal, so it goes on past targets and unsafe states. Give those no moves if
 the game would otherwise have endlessly many states.
+
+## Preferences
+A state may have several winning moves. To choose among them, give `solve_preferring` a function that
+returns the move that you'd like a state's owner to make, or none. It serves both players, and you get
+an ordinary `Solution`. In examples/lift.stet:
+
+```stet
+fn stay_if_idle(lift: Lift) -> Lift? {
+  if lift.is_idle() { lift.stopped_at(lift.floor) } else { none }
+}
+
+controller = game.solve_preferring(stay_if_idle)
+```
+
+- A preference is *usable* if the owner wins the state, and it's a legal move to a state that they win.
+  Any other is passed over, with no error.
+- A usable preference is made, unless it's passed over to break a losing loop, as explained below.
+- Preferences never change who wins. An owner who wins always gets a winning move, though where you have
+  no preference it needn't be the one that `solve` gives. If you prefer nothing, you get just what
+  `solve` gives.
+- You're asked about a state at most once, and only if its owner wins it and play goes on there.
+
+**Winning comes first.** Usable preferences can close a loop that their owner loses. A lift that always
+stayed put would never be in a losing state, and would never answer a call. Then some preferences are
+passed over, with no error, so compare `winning_move` with yours if you need to know which.
+- If the owner can win from a state while making all their usable preferences, that state's is made.
+- A usable preference is only passed over if its move is on a loop that the owner would lose.
+- None is passed over that could be made along with those that are, so long as k × (n + m) × d is at
+  most 5 million, for k usable preferences, n states, m moves and d distinct priorities (1 for the other
+  goals). Making sure takes a solve for each, so a larger game may pass over more than it had to.
+
+Games with draws take no preference, since the order of your moves settles their ties.
 
 ## Games with draws
 `arena.with_draws(result_of)` makes a fourth kind of game, on any arena. You give each state a result:
@@ -151,6 +185,12 @@ for any goal and checking the solution each take up to about two seconds, depend
 some 90 MB. With draws (test/large_draws.stet), solving such a game and checking its solution each take
 under a second. An arena holds up to 2^30 states.
 
+`solve_preferring` solves the game once, and once more for each player whose preferences change a move.
+Where they clash it takes another solve, a search like a check's, and up to a fixed amount of work on
+second tries. So reachability and safety are still O(n + m). At a million states
+(test/large_preferences.stet), lines, rings and grids take under a second. A random game in which
+thousands of preferences clash takes about 4 seconds, or 9 with eight priorities, in some 200 MB.
+
 **Much smaller parity games can take minutes if they have many distinct priorities,** so use as few as
 you can. These have about as many priorities as states:
 
@@ -187,6 +227,13 @@ an outcome is *right* if it says just who can force a win, and in how few moves 
   repeats no state before reaching a target, and each loop of a parity game has a highest priority
   that favors that player. None of them is ever stuck before the play ends (proved.stet).
 
+**Proved of preferences,** whenever `solve_preferring` returns
+- Whatever you prefer, each state has the winner that `solve` gives it, whose strategy wins from there.
+  There's no move where the owner loses or play is over.
+- If you prefer nothing, the solution is just that of `solve`.
+- If a player can win from a state while making all their usable preferences, that state's is made.
+- You're never asked where play is over, or twice about one state.
+
 **Proved of games with draws**
 - `solve` gives every state its right outcome and distance. It gives a best move just where play goes
   on, and that's the first listed of any that tie. It always finishes and never panics.
@@ -209,12 +256,15 @@ calls give a verdict:
 - With draws, `check_strategy` accepts a claim just if no play from the region breaks it. A
   `Counterexample` is a real play from that region, which breaks the claim as its `ending` says.
 - Without draws, `check` accepts a solution just if it's for the same states, and every winner's
-  strategy wins. So it never rejects the game's own solution.
+  strategy wins. So it never rejects the game's own solution, with or without a preference.
 
 **Only tested**
 - That those three calls always give a verdict, and don't panic. They're compared with a model that
   plays games out, on thousands of random games of each kind, and they accept and beat strategies in
   games of a million states.
+- That `solve_preferring` finishes and doesn't panic, that it asks only where the owner wins, and how few
+  preferences it passes over where they clash. It's compared with the same model, which tries every
+  strategy, and run on clashes of a million states.
 - That building an arena or a game doesn't panic, and how often your other functions are called.
 - That nothing is asked before an unknown state is refused, and which defeat is shown if there are several.
 - The running times, and memory. test/growth.stet fails if solving and checking a reachability game, a
@@ -228,8 +278,8 @@ calls give a verdict:
   states in examples/ that use them. `explore` is proved for `Int` and those states, and the laws in
   terms of your own functions for `Int`. Other types run the same code, but have no proof here.
 - They suppose that your functions have no effects, and return the same answer each time. Those about
-  verdicts treat a strategy as having an answer, if only none, for every state. So the verdict on one
-  that would panic where it isn't asked is only tested.
-- What's proved about asking covers the calls of `ask` in src/asking.stet. That the strategy is called
-  in no other way is only tested.
+  verdicts, and about which preferences are made, treat your function as having an answer, if only none,
+  for every state. So those are only tested of one that would panic where it isn't asked.
+- What's proved about asking covers the calls of `ask` in src/asking.stet, and of `preferred_move` in
+  games.stet. That a strategy or a preference is called in no other way is only tested.
 - They assume the claims of std and of the graph library, and that memory doesn't run out.

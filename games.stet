@@ -208,19 +208,6 @@ pub fn Game.solve_preferring(self, preference: fn(S) -> S?) -> Solution<S> {
   plain = @solve()
   var preferred = List<u32?>.filled(@states.size, none)
   for number, choice in plain.numbered.choices {
-    invariant preferences.are_legal(@numbered, preferred)
-    invariant every at, move in preferred { move is none or preference(@states[at]) is not none }
-    invariant every at in 0..number {
-      if plain.numbered.choices[at] is not none {
-        preferred[at]
-          == preferences.if_legal(@numbered, at, choice_of(@states, preference(@states[at])))
-      }
-    }
-
-    invariant every at in 0..@states.size {
-      preferred[at] is none or (at < number and plain.numbered.choices[at] is not none)
-    }
-
     invariant every Game.preferred_move(_, asked, _) returned _ { asked < number }
 
     if choice is not none { preferred[number] = @preferred_move(number, preference) }

@@ -157,6 +157,7 @@ proof fn switch_is_sound(switch: Switch, after: Solution) {
   prove every state, winner in after.winners {
     if switch.is_won(state) { winner == switch.player }
   } by {
+    // The player wins the real game from there too, so the state can't be the opponent's.
     switch.wins(switch.player, state)
     one_player_wins(switch.game, switch.player, switch.choices, switch.choices, state)
   }
@@ -197,8 +198,6 @@ proof fn Switch.plain_play_goes_well(self, winner: Player, play: [Int]) {
   claim plays.goes_well(@game, winner, @choices, play)
 
   prove plays.is_play(@game, winner, @before.choices, play)
-  prove plays.wins_from(@game, winner, @before.choices, play[0])
-  prove plays.goes_well(@game, winner, @before.choices, play)
 }
 
 // Once a play gets to where the player wins the narrow game, it stays there, and so do its loops.
@@ -208,7 +207,6 @@ proof fn Switch.wishful_play_goes_well(self, play: [Int], entry: Int) {
   claim plays.goes_well(@game, @player, @choices, play)
 
   rest = play[entry..]
-  last = play[play.size - 1]
   prove every step in 1..rest.size {
     if @is_won(rest[step - 1]) {
       @is_won(rest[step])
@@ -222,16 +220,6 @@ proof fn Switch.wishful_play_goes_well(self, play: [Int], entry: Int) {
   prove plays.is_play(@narrow, @player, @wishful.choices, rest)
   prove plays.wins_from(@narrow, @player, @wishful.choices, rest[0])
   prove plays.goes_well(@narrow, @player, @wishful.choices, rest)
-  @holds_on(last, last)
-  prove every at in 0..play.size - 1 {
-    if play[at] == last {
-      plays.hero_wins_loop(@game, play[at..]) == (@player == :hero)
-    }
-  } by {
-    prove at >= entry
-    prove rest[at - entry..] == play[at..]
-    prove plays.hero_wins_loop(@narrow, rest[at - entry..]) == (@player == :hero)
-  }
 }
 
 proof fn Switch.holds_on(self, from: Int, to: Int) {
@@ -241,12 +229,7 @@ proof fn Switch.holds_on(self, from: Int, to: Int) {
     @is_won(to) and plays.allows(@narrow, @player, @wishful.choices, from, to)
   }
 
-  prove plays.wins_from(@narrow, @player, @wishful.choices, from)
   prove plays.is_play(@narrow, @player, @wishful.choices, [from])
-  prove plays.goes_well(@narrow, @player, @wishful.choices, [from])
-  prove plays.is_over(@narrow, from) == plays.is_over(@game, from)
-
-  unfold plays.keeps_winners(@narrow, @wishful)
 }
 
 // A strategy that makes every wish wins the narrow game too, so the player switches there.
@@ -261,7 +244,6 @@ proof fn switch_grants(switch: Switch, after: Solution) {
     if wish is not none and switch.is_won(state) { after.choices[state] == wish }
   } by {
     prove plays.is_play(switch.narrow, switch.player, switch.wishful.choices, [state])
-    prove plays.goes_well(switch.narrow, switch.player, switch.wishful.choices, [state])
   }
 
   prove every state in 0..switch.wishes.size {
@@ -276,8 +258,6 @@ proof fn switch_grants(switch: Switch, after: Solution) {
       switch.wins_narrow(strategy, state)
       one_player_wins(switch.narrow, switch.player, strategy, switch.wishful.choices, state)
     }
-
-    unfold can_win_with(switch.game, switch.player, switch.wishes, state)
   }
 }
 
@@ -298,18 +278,6 @@ proof fn Switch.wins_narrow(self, strategy: [u32?], start: Int) {
   }
 }
 
-proof fn grant_is_kept(
-  game: Game,
-  player: Player,
-  before: Solution,
-  after: Solution,
-  wishes: [u32?],
-) {
-  require are_wishes_of(game, player, wishes), is_granted(game, player, before, wishes)
-  require leaves_opponent(game, player.opponent(), before, after)
-  claim is_granted(game, player, after, wishes)
-}
-
 proof fn granted_is_followed(
   game: Game,
   solution: Solution,
@@ -320,16 +288,6 @@ proof fn granted_is_followed(
   require are_usable(game, solution.winners, preferred, player, wishes),
     is_granted(game, player, solution, wishes)
   claim is_followed(game, solution, preferred, player)
-
-  prove every strategy: List<u32?> {
-    every state in 0..game.state_count() {
-      if makes_all(strategy, wishes) and plays.wins_from(game, player, strategy, state) {
-        can_win_with(game, player, wishes, state)
-      }
-    }
-  } by {
-    unfold can_win_with(game, player, wishes, state)
-  }
 }
 
 // A preference that isn't legal, or is for a state that has no winning move, can't be used.
@@ -353,7 +311,6 @@ pub proof fn only_usable_ones_matter(
       if plays.is_turn_of(game, winner, state) { plain.choices[state] is not none }
     } by {
       prove plays.is_play(game, winner, plain.choices, [state])
-      prove plays.goes_well(game, winner, plain.choices, [state])
     }
 
     prove every state in 0..game.state_count() {

@@ -331,16 +331,6 @@ proof fn Solver.winners_are_kept(self, solution: Solution) {
   require @is_settled(0, @order.size), @has_winners_choices(solution.choices)
   require solution.winners == @winners
   claim plays.keeps_winners(@game, solution)
-
-  prove every from, winner in @winners {
-    every to: Int {
-      if plays.allows(@game, winner, solution.choices, from, to) { @winners.get(to) == winner }
-    }
-  } by {
-    @winner_holds_on(winner, solution.choices, from, to)
-  }
-
-  unfold plays.keeps_winners(@game, solution)
 }
 
 proof fn Solver.play_goes_well(self, player: Player, choices: [u32?], play: [Int]) {

@@ -231,7 +231,8 @@ an outcome is *right* if it says just who can force a win, and in how few moves 
 - Whatever you prefer, each state has the winner that `solve` gives it, whose strategy wins from there.
   There's no move where the owner loses or play is over.
 - If you prefer nothing, the solution is just that of `solve`.
-- If a player can win from a state while making all their usable preferences, that state's is made.
+- A state's usable preference is made if its owner can win from there while making every one of their
+  usable preferences. What happens to the others is only tested.
 - You're never asked where play is over, or twice about one state.
 
 **Proved of games with draws**
@@ -262,13 +263,17 @@ calls give a verdict:
 - That those three calls always give a verdict, and don't panic. They're compared with a model that
   plays games out, on thousands of random games of each kind, and they accept and beat strategies in
   games of a million states.
-- That `solve_preferring` finishes and doesn't panic, that it asks only where the owner wins, and how few
-  preferences it passes over where they clash. It's compared with the same model, which tries every
-  strategy, and run on clashes of a million states.
+- That `solve_preferring` finishes, doesn't panic, and asks only where the owner wins.
+- Which preferences are made where they clash: that one is only passed over on a losing loop, and that a
+  small game passes over no more than it has to. Games of up to 11 states are compared with the same
+  model, which tries every strategy. For large games, the tests only count how many are passed over in a
+  few lines, rings and other regular shapes.
 - That building an arena or a game doesn't panic, and how often your other functions are called.
 - That nothing is asked before an unknown state is refused, and which defeat is shown if there are several.
-- The running times, and memory. test/growth.stet fails if solving and checking a reachability game, a
-  safety game or a game with draws that's 64 times as large takes over 512 times as long.
+- That `solve` and the checks take linear time for reachability, safety and games with draws.
+  test/growth.stet fails if a game that's 64 times as large takes over 512 times as long. The times for
+  parity and for preferences, and all the figures for memory, were only measured on a few games. Other
+  games can be far slower (REVIEWS.md).
 
 **Where the proofs stop**
 - They're about finite plays. That this covers endless ones is a short argument on paper: the highest
@@ -277,9 +282,10 @@ calls give a verdict:
   calls that turn states into numbers and back are proved for `Int` and `(Text, F64)`, and for the
   states in examples/ that use them. `explore` is proved for `Int` and those states, and the laws in
   terms of your own functions for `Int`. Other types run the same code, but have no proof here.
-- They suppose that your functions have no effects, and return the same answer each time. Those about
-  verdicts, and about which preferences are made, treat your function as having an answer, if only none,
-  for every state. So those are only tested of one that would panic where it isn't asked.
+- They suppose that your functions have no effects, and return the same answer each time.
+- The proofs about verdicts, and about which preferences are made, suppose that your strategy or
+  preference has an answer for every state, even if that's none. One that would panic at a state where it
+  isn't asked is allowed, but only tested.
 - What's proved about asking covers the calls of `ask` in src/asking.stet, and of `preferred_move` in
   games.stet. That a strategy or a preference is called in no other way is only tested.
 - They assume the claims of std and of the graph library, and that memory doesn't run out.

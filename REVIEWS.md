@@ -69,3 +69,81 @@ All of it was through callers that import the package.
   to go to the nearest call. Each took under half a second, and stayed put in all 64 idle states.
 - An empty game, the least and greatest Ints as priorities, and states and preferences that hold odd
   text, -0.0 or infinity. A preference that holds a NaN too.
+
+## 2027-01-07, second review, at 33d97fd
+Two bugs, both of which stop a program that imports the package from being released. I found no wrong
+answer and no panic. The code hasn't changed since the review above, so its bug still stands.
+
+To see either one, make a project with `stet new app tool`, delete its sample's rules and tests, and run
+`stet add PATH_TO_THIS_FOLDER local/games`, as README.md says. Put the program in src/main.stet, and run
+`stet release`. Both happen with an empty cache too. The package's own `stet release` passes, as does its
+gate, so neither shows them.
+
+### Bug 1: a program that calls `solve_preferring` can't be released
+```stet
+import local/games { Arena }
+
+fn main() {
+  arena = Arena<Int>.new([0, 1, 2], _ => :hero, _ => [0, 1, 2])
+  solution = arena.safety(state => state != 2).solve_preferring(state => state)
+  Console.print("{solution.winning_move(1) else -1}")
+}
+```
+
+**The right answer** is a release that prints 1. SPEC.md asks for "a package that other programs import",
+and this program makes no claim of its own. With `solve()` in place of the preference, it's released.
+
+**What it did:** it built no release.
+
+```
+release: FAILED: 2 claims aren't proved (deps/local.games/games.stet:235, deps/local.games/src/proofs/preferences.stet:198).
+```
+
+`stet prove` fails in the same way, with or without `--thorough`, and it did for all 24 types of state
+that I tried with a preference. **examples/lift.stet can't be released either,** once it's copied to a
+project of its own. `stet run` and `stet build` work, so a user only finds out when they come to prove or
+ship. `stet prove deps` passes there, but the release still fails after it.
+
+### Bug 2: a program whose states are 3 by 3 boards can't be released, nor can some with other types
+```stet
+import local/games { Arena }
+
+type Board = [[u8; 3]; 3]
+
+fn main() {
+  empty: Board = [[0; 3]; 3]
+  arena = Arena<Board>.new([empty], _ => :hero, board => [board])
+  Console.print("{arena.safety(_ => true).solve().region(:hero).size}")
+}
+```
+
+**The right answer** is a release that prints 1. SPEC.md allows "states of any ordered type", and so does
+README.md. It says that other types "have no proof here", but not that they may be refused. With a flat
+board, `[u8; 9]`, the program is released.
+
+**What it did:** it ran correctly under `stet run`, but built no release.
+
+```
+release: FAILED: the claim at deps/local.games/games.stet:424 isn't proved.
+```
+
+I tried `stet prove` on 31 types, with no preference, and it failed at that line for seven. A user couldn't
+guess which: `List<List<Int>>` passes, but a record that holds one and a Bool doesn't.
+- `[[u8; 3]; 3]`, `[i8; 64]` and `List<F64>`
+- a record of a `[[u8; 3]; 3]` and a Bool
+- a record of a `List<List<Int>>` and a Bool
+- a record of a `List<Int>`, a Text and a Bool
+- a record of an Int and a list of such records, which also fails at games.stet:435
+
+### What else I tried
+All of these were right.
+- README.md's first program and the other two examples, in projects of their own. They ran and proved, as
+  did callers whose functions have effects, or would panic where they aren't asked.
+- Nim with five heaps (430,048 states), against the known rule, with and without draws.
+- Time, for reachability and safety with clashing preferences, which test/growth.stet doesn't cover. I ran
+  42 games, with hubs, trees and repeated moves, at 25,000 and 400,000 states, with three preferences each.
+  None took over 1.5 s, and every solution was accepted.
+- A line of 30 million states with draws, explored, solved, checked and beaten in 18 s. A game of 6,000
+  states with every possible move, solved with preferences and checked for all three goals in 8 s.
+- Checking a solution against a game with more states, fewer, none or another goal. A NaN in a region and
+  as a strategy's move. Sixteen tasks that solve games on one arena.

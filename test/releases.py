@@ -1,0 +1,52 @@
+#!/usr/bin/env python3
+# Releases programs that add the package as README.md says, each from a new project. An importer's
+# release proves some of the package's claims again, so the package's own proofs can't show this.
+
+import subprocess
+import sys
+import tempfile
+from pathlib import Path
+
+PACKAGE = Path(__file__).resolve().parent.parent
+
+
+def run(folder, *command):
+    done = subprocess.run(command, cwd=folder, text=True, capture_output=True)
+    if done.returncode != 0:
+        sys.exit(f"{' '.join(command)} failed:\n{done.stdout}{done.stderr}")
+    return done.stdout
+
+
+# Returns the lines that the released program prints.
+def release(source):
+    with tempfile.TemporaryDirectory() as parent:
+        run(parent, "stet", "new", "app", "tool", "empty")
+        app = Path(parent, "app")
+        run(app, "stet", "add", str(PACKAGE), "local/games")
+        (app / "src/main.stet").write_text(source)
+        run(app, "stet", "release")
+        return run(app, "out/main").splitlines()
+
+
+def a_preference_is_released():
+    printed = release("""
+import local/games { Arena }
+
+fn main() {
+  arena = Arena<Int>.new([0, 1, 2], _ => :hero, _ => [0, 1, 2])
+  for game in [arena.safety(at => at != 2), arena.reachability(at => at == 2), arena.parity(at => at)] {
+    Console.print("{game.solve_preferring(at => at).winning_move(1) else -1}")
+  }
+}
+""")
+    assert printed[0] == "1" and printed[1] in ("0", "2") and printed[2] in ("0", "2"), printed
+
+
+def the_lift_is_released():
+    example = (PACKAGE / "examples/lift.stet").read_text()
+    printed = release(example.replace("import games", "import local/games"))
+    assert printed[-1] == "With no call waiting at floor 2, its next stop is floor 2.", printed
+
+
+a_preference_is_released()
+the_lift_is_released()

@@ -48,5 +48,29 @@ def the_lift_is_released():
     assert printed[-1] == "With no call waiting at floor 2, its next stop is floor 2.", printed
 
 
+# This claim rests on the package's about each solver and checker, so the release proves those too.
+def the_packages_proofs_hold_for_an_importer():
+    printed = release("""
+import local/games { Arena, DrawGame, Game }
+
+fn solve_and_check(game: Game<Int>, with_draws: DrawGame<Int>) {
+  claim never fails
+
+  game.check(game.solve())
+  game.check(game.solve_preferring(at => at))
+  with_draws.check(with_draws.solve())
+}
+
+fn main() {
+  arena = Arena<Int>.new([0], _ => :hero, _ => [0])
+  solve_and_check(arena.parity(_ => 0), arena.with_draws(_ => none))
+  arena.with_draws(_ => none).check_strategy(:hero, :never_loses, [0], at => at)
+  Console.print("accepted")
+}
+""")
+    assert printed == ["accepted"], printed
+
+
 a_preference_is_released()
 the_lift_is_released()
+the_packages_proofs_hold_for_an_importer()

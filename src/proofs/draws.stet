@@ -158,6 +158,7 @@ proof fn broken_plays_go_badly(
   play: List<Int>,
 ) {
   require stands_in_for(game, decided, player, claimed), is_play(game, player, choices, play)
+  require play.size <= plays.max_list_size
   claim plays.goes_well(decided, player, choices, play)
     == every ending: DrawEnding { not breaks(game, player, claimed, choices, play, ending) }
 

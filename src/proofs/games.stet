@@ -41,7 +41,7 @@ internal proof fn described_play_goes_well<S: Ordered + Copy + Owned>(
 ) {
   require arena.is_described_by(owner, moves), game.is_played_on(arena)
   require plays.is_solved(game.numbered, solution.numbered), identical(solution.states, game.states)
-  require play.size > 0, solution.winner_of(play[0]) == player
+  require 0 < play.size <= plays.max_list_size, solution.winner_of(play[0]) == player
   require every step in 1..play.size {
     from = play[step - 1]
     moves(from).has(play[step])

@@ -2,6 +2,10 @@
 
 part of plays
 
+// A lemma's lists can be any size, but `wins_from` is about those that a `List` can hold. A lemma
+// that leaves this limit out may be proved in the package, and yet not in an importer's release.
+pub const max_list_size = 1 << 48
+
 // Two strategies make the same choice wherever it's the player's turn among these states.
 spec fn agree_among(game: Game, player: Player, a: [u32?], b: [u32?], states: [u32]) -> Bool {
   every state in states {

@@ -195,6 +195,7 @@ proof fn Switch.plain_play_goes_well(self, winner: Player, play: [Int]) {
     plays.is_play(@game, winner, @choices, play),
     @before.winners.get(play[0]) == winner
   require winner != @player or every state in play { not @is_won(state) }
+  require play.size <= plays.max_list_size
   claim plays.goes_well(@game, winner, @choices, play)
 
   prove plays.is_play(@game, winner, @before.choices, play)
@@ -204,6 +205,7 @@ proof fn Switch.plain_play_goes_well(self, winner: Player, play: [Int]) {
 proof fn Switch.wishful_play_goes_well(self, play: [Int], entry: Int) {
   require @is_valid(), plays.is_play(@game, @player, @choices, play), 0 <= entry < play.size
   require @is_won(play[entry]), every at in 0..entry { not @is_won(play[at]) }
+  require play.size <= plays.max_list_size
   claim plays.goes_well(@game, @player, @choices, play)
 
   rest = play[entry..]

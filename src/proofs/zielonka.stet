@@ -195,26 +195,56 @@ proof fn Solver.round_is_open(self, player: Player, start: Int, first: Int, end:
 }
 
 // A play that keeps coming back to the top states is the player's, and so is one that stays further
-// in.
+// in. Each case has a lemma, which keeps the search short enough for any importer's release.
 proof fn Solver.round_is_won(self, player: Player, start: Int, inner: Int) {
   require 0 <= start < inner, @is_open(player, start, inner), @is_settled(inner, @order.size)
-  require every state in 0..@order.size {
-    if @at(state) >= start { @winners[state] == player }
-  }
-
+  require @all_go_to(player, start)
   claim @is_settled(start, @order.size)
 
-  unfold @is_open(player, start, inner)
-  unfold @is_settled(inner, @order.size)
   prove every state in 0..@order.size {
     if @at(state) >= start { @is_won(start, @order.size, state) }
   } by {
     if @at(state) >= inner {
-      prove @is_won(inner, @order.size, state)
+      @inner_state_is_won(player, start, inner, state)
     } else {
-      cases @is_attracted(player, start, state)
+      @open_state_is_won(player, start, inner, state)
     }
   }
+
+  @won_subgame_is_settled(start)
+}
+
+proof fn Solver.inner_state_is_won(self, player: Player, start: Int, inner: Int, state: Int) {
+  require @all_go_to(player, start), @is_settled(inner, @order.size)
+  require 0 <= state < @order.size, start < inner <= @at(state)
+  claim @is_won(start, @order.size, state)
+
+  @settled_state_is_won(inner, @order.size, state)
+}
+
+proof fn Solver.settled_state_is_won(self, base: Int, end: Int, state: Int) {
+  require @is_settled(base, end), 0 <= state < @order.size, base <= @at(state) < end
+  claim @is_won(base, end, state)
+
+  unfold @is_settled(base, end)
+}
+
+proof fn Solver.open_state_is_won(self, player: Player, start: Int, inner: Int, state: Int) {
+  require @all_go_to(player, start), @is_open(player, start, inner)
+  require 0 <= state < @order.size, start <= @at(state) < inner
+  claim @is_won(start, @order.size, state)
+
+  unfold @is_open(player, start, inner)
+  cases @is_attracted(player, start, state)
+}
+
+proof fn Solver.won_subgame_is_settled(self, start: Int) {
+  require 0 <= start <= @order.size,
+    every state in 0..@order.size {
+      if @at(state) >= start { @is_won(start, @order.size, state) }
+    }
+
+  claim @is_settled(start, @order.size)
 
   unfold @is_settled(start, @order.size)
 }
@@ -226,9 +256,8 @@ proof fn Solver.loss_stands(self, player: Player, start: Int, inner: Int, state:
   claim @is_won(start, @order.size, state)
 
   unfold @is_open(player, start, inner)
-  unfold @is_settled(inner, @order.size)
   prove @at(state) >= inner
-  prove @is_won(inner, @order.size, state)
+  @settled_state_is_won(inner, @order.size, state)
   prove every to in moves_from(@game, state) {
     if @follows(state, to) and @at(to) >= start { @at(to) >= inner }
   }

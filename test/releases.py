@@ -71,6 +71,38 @@ fn main() {
     assert printed == ["accepted"], printed
 
 
+def boards_lists_and_records_are_released():
+    printed = release("""
+import local/games { Arena }
+
+type Board = [[u8; 3]; 3]
+
+data Position is Ordered { board: Board = [[0; 3]; 3], is_heros_turn: Bool = true }
+data Piles is Ordered { piles: List<List<Int>> = [[1], []], is_heros_turn: Bool = true }
+data Hand is Ordered { cards: List<Int> = [1], name: Text = "a", is_heros_turn: Bool = true }
+data Tree is Ordered { label: Int = 1, children: List<Tree> = [] }
+
+fn print_wins<S: Ordered + Copy + Owned>(state: S) {
+  arena = Arena<S>.new([state], _ => :hero, at => [at]) catch _ { panic("it has no NaN") }
+  game = arena.safety(_ => true)
+  Console.print("{game.solve().region(:hero).size}")
+  Console.print("{game.solve_preferring(at => at).region(:hero).size}")
+}
+
+fn main() {
+  print_wins<Board>([[0; 3]; 3])
+  print_wins<[i8; 64]>([-1; 64])
+  print_wins<List<F64>>([0.5])
+  print_wins(Position {})
+  print_wins(Piles {})
+  print_wins(Hand {})
+  print_wins(Tree { children: [Tree {}] })
+}
+""")
+    assert printed == ["1"] * 14, printed
+
+
 a_preference_is_released()
 the_lift_is_released()
 the_packages_proofs_hold_for_an_importer()
+boards_lists_and_records_are_released()

@@ -2,34 +2,36 @@
 # Releases programs that add the package as README.md says, each from a new project. An importer's
 # release proves some of the package's claims again, so the package's own proofs can't show this.
 
+import random
 import subprocess
 import sys
 import tempfile
 from pathlib import Path
+from subprocess import PIPE, STDOUT
 
 PACKAGE = Path(__file__).resolve().parent.parent
 
 
 def run(folder, *command):
-    done = subprocess.run(command, cwd=folder, text=True, capture_output=True)
+    done = subprocess.run(command, cwd=folder, text=True, stdout=PIPE, stderr=STDOUT)
     if done.returncode != 0:
-        sys.exit(f"{' '.join(command)} failed:\n{done.stdout}{done.stderr}")
+        sys.exit(f"{' '.join(command)} failed:\n{done.stdout}")
     return done.stdout
 
 
-# Returns the lines that the released program prints.
+# Returns the lines that the released program prints, and the release's report.
 def release(source):
     with tempfile.TemporaryDirectory() as parent:
         run(parent, "stet", "new", "app", "tool", "empty")
         app = Path(parent, "app")
         run(app, "stet", "add", str(PACKAGE), "local/games")
         (app / "src/main.stet").write_text(source)
-        run(app, "stet", "release")
-        return run(app, "out/main").splitlines()
+        report = run(app, "stet", "release", "-v")
+        return run(app, "out/main").splitlines(), report
 
 
 def a_preference_is_released():
-    printed = release("""
+    printed, _ = release("""
 import local/games { Arena }
 
 fn main() {
@@ -44,13 +46,13 @@ fn main() {
 
 def the_lift_is_released():
     example = (PACKAGE / "examples/lift.stet").read_text()
-    printed = release(example.replace("import games", "import local/games"))
+    printed, _ = release(example.replace("import games", "import local/games"))
     assert printed[-1] == "With no call waiting at floor 2, its next stop is floor 2.", printed
 
 
 # This claim rests on the package's about each solver and checker, so the release proves those too.
 def the_packages_proofs_hold_for_an_importer():
-    printed = release("""
+    printed, _ = release("""
 import local/games { Arena, DrawGame, Game }
 
 fn solve_and_check(game: Game<Int>, with_draws: DrawGame<Int>) {
@@ -72,7 +74,7 @@ fn main() {
 
 
 def boards_lists_and_records_are_released():
-    printed = release("""
+    printed, _ = release("""
 import local/games { Arena }
 
 type Board = [[u8; 3]; 3]
@@ -102,7 +104,88 @@ fn main() {
     assert printed == ["1"] * 14, printed
 
 
+# Returns an ordered type and a value of it, and adds the records that it needs to `records`.
+def draw_state(rng, depth, leaves, records):
+    if depth == 0:
+        return rng.choice(leaves)
+
+    kind, value = draw_state(rng, depth - 1, leaves, records)
+    shape = rng.choice(["list", "array", "tuple", "record", "tree"])
+    if shape == "list":
+        return f"List<{kind}>", f"[{value}]"
+    if shape == "array":
+        return f"[{kind}; 2]", f"[{value}, {value}]"
+
+    if shape == "tree":
+        other, other_value = f"List<Record{len(records)}>", "[]"
+    else:
+        other, other_value = draw_state(rng, depth - 1, leaves, records)
+    if shape == "tuple":
+        return f"({kind}, {other})", f"({value}, {other_value})"
+
+    name = f"Record{len(records)}"
+    records.append(f"data {name} is Ordered {{ first: {kind}, second: {other} }}")
+    return name, f"{name} {{ first: {value}, second: {other_value} }}"
+
+
+# A program that has a claim of its own also has to prove the `proved require` lines and types'
+# claims of the package. If none of those is about its type of state, then any type will do.
+def no_release_needs_a_proof_about_its_states():
+    rng = random.Random(1)
+    keys = [("Int", "1"), ("i8", "-1"), ("Bool", "true"), ("Char", "'a'"), ("Text", '"a"')]
+    records, calls = [], []
+    for depth in [1, 2, 3]:
+        for call, leaves in [("explore", keys), ("make_every_call", keys + [("F64", "0.5")] * 3)]:
+            kind, value = draw_state(rng, depth, leaves, records)
+            calls.append(f'  {call}<{kind}>({value}) catch _ {{ panic("nothing is refused") }}')
+
+    printed, report = release("""
+import local/games { Arena }
+
+RECORDS
+
+fn is_single(count: Size) -> Bool {
+  claim result == (0 < count < 2)
+
+  count == 1
+}
+
+fn explore<S: Ordered + Key + Copy + Owned>(state: S) {
+  arena = Arena<S>.explore([state], _ => :hero, at => [at])
+  Console.print("{is_single(arena.states().size)}")
+}
+
+fn make_every_call<S: Ordered + Copy + Owned>(state: S) {
+  arena = Arena<S>.new([state], _ => :hero, at => [at])
+  for game in [arena.reachability(_ => true), arena.safety(_ => true), arena.parity(_ => 0)] {
+    solution = game.solve_preferring(at => at)
+    game.check(game.solve())
+    game.check_strategy(:hero, solution.region(:hero), at => solution.winning_move(at))
+    if solution.winner(state) != :hero { panic("the hero wins") }
+  }
+
+  with_draws = arena.with_draws(_ => none)
+  best = with_draws.solve()
+  with_draws.check(best)
+  with_draws.check_strategy(:hero, :never_loses, best.region(:hero), at => best.best_move(at))
+  if best.outcome(state) != :draw { panic("it's a draw") }
+  Console.print("{is_single(best.draws().size)}")
+}
+
+fn main() {
+CALLS
+}
+""".replace("RECORDS", "\n".join(records)).replace("CALLS", "\n".join(calls)))
+    assert printed == ["true"] * len(calls), printed
+
+    proofs = [line for line in report.splitlines() if ": proved" in line]
+    assert any("src/main.stet" in line for line in proofs), report
+    for line in proofs:
+        assert "for these instances" not in line and "this program passes" not in line, line
+
+
 a_preference_is_released()
 the_lift_is_released()
 the_packages_proofs_hold_for_an_importer()
 boards_lists_and_records_are_released()
+no_release_needs_a_proof_about_its_states()

@@ -232,7 +232,7 @@ pub fn Game.solve_preferring(self, preference: fn(S) -> S?) -> Solution<S> {
 // A state's preferred move, if it's legal. Searching its moves, and not all the states, keeps a
 // solve linear.
 fn Game.preferred_move(self, from: Size, preference: fn(S) -> S?) -> u32? {
-  proved require from < @states.size
+  require from < @states.size
   claim result
     == preferences.if_legal(@numbered, from, choice_of(@states, preference(@states[from])))
 

@@ -12,7 +12,7 @@ pub data Answers {
 }
 
 pub fn follow(game: Game, player: Player, starts: [Int], strategy: fn(Size) -> u32?) -> Answers {
-  proved require every start in starts { plays.is_state(game, start) }
+  require every start in starts { 0 <= start < game.state_count() }
 
   // The strategy is only asked where it has to move, and never twice about one state.
   claim before ask(state, known, _) {
@@ -129,15 +129,18 @@ fn allowed_moves(game: Game, player: Player, choices: [u32?], from: Size) -> [u3
 
 // Marks the states, and adds those that are new to the end of `reached`.
 fn reach_all(states: [u32], edit is_reached: [Bool], edit reached: List<u32>) {
-  proved require are_marked(reached, is_reached)
-  claim are_marked(reached, is_reached) and are_distinct(reached)
+  spec were_marked = are_marked(old reached, old is_reached)
+  claim if were_marked { are_marked(reached, is_reached) and are_distinct(reached) }
   claim reached.size >= (old reached).size
     and every at, state in old reached { reached[at] == state }
-  claim every state in states { plays.is_among(reached, state) }
+  claim if were_marked {
+    every state in states { plays.is_among(reached, state) }
+  }
+
   claim every at in (old reached).size..reached.size { states.has(reached[at]) }
 
   for done, state in states {
-    invariant are_marked(reached, is_reached)
+    invariant if were_marked { are_marked(reached, is_reached) }
     invariant reached.size >= (old reached).size
       and every at, other in old reached { reached[at] == other }
     invariant every other in states[..done] { is_reached.get(other) == true }

@@ -2,6 +2,9 @@
 //
 // A move to a state that the player wins needn't be a winning move, since such moves can close a
 // loop that the player loses. So wishes are tried by solving a game that has no other moves there.
+//
+// The claims here begin with `if is_valid`, in place of a `proved require`. Generic code calls this
+// module, and an importer would have to prove such a line for their own type of state.
 
 part proofs/preferences
 
@@ -17,10 +20,12 @@ const retry_budget = 5_000_000
 
 // `preferred` has a legal move, or none, for each state.
 pub fn follow(game: Game, plain: Solution, preferred: [u32?]) -> Solution {
-  proved require is_sound(game, plain), are_legal(game, preferred)
-  claim is_sound(game, result), result.winners == plain.winners
-  claim if every move in preferred { move is none } { result == plain }
-  claim is_followed(game, result, preferred, :hero), is_followed(game, result, preferred, :rival)
+  spec is_valid = is_sound(game, plain) and are_legal(game, preferred)
+  claim if is_valid { is_sound(game, result) and result.winners == plain.winners }
+  claim if is_valid and every move in preferred { move is none } { result == plain }
+  claim if is_valid {
+    is_followed(game, result, preferred, :hero) and is_followed(game, result, preferred, :rival)
+  }
 
   heros = wishes_of(game, :hero, plain, preferred)
   rivals = wishes_of(game, :rival, plain, preferred)
@@ -28,17 +33,21 @@ pub fn follow(game: Game, plain: Solution, preferred: [u32?]) -> Solution {
   solution = grant_most(game, :rival, halfway, rivals)
 
   // Granting the rival's wishes changed none of the hero's moves, so both players' stand.
-  proof granted_is_followed(game, solution, preferred, :hero, heros)
-  proof granted_is_followed(game, solution, preferred, :rival, rivals)
+  proof if is_valid {
+    granted_is_followed(game, solution, preferred, :hero, heros)
+    granted_is_followed(game, solution, preferred, :rival, rivals)
+  }
 
   solution
 }
 
 // The player's preferred moves from the states that they win to others that they win.
 fn wishes_of(game: Game, player: Player, solution: Solution, preferred: [u32?]) -> List<u32?> {
-  proved require is_sound(game, solution), are_legal(game, preferred)
-  claim are_wishes_of(game, player, result)
-  claim are_usable(game, solution.winners, preferred, player, result)
+  spec is_valid = is_sound(game, solution) and are_legal(game, preferred)
+  claim if is_valid { are_wishes_of(game, player, result) }
+  claim if is_valid {
+    are_usable(game, solution.winners, preferred, player, result)
+  }
 
   List<u32?>.filled_by(preferred.size, state => {
     to = try preferred[state]
@@ -49,11 +58,15 @@ fn wishes_of(game: Game, player: Player, solution: Solution, preferred: [u32?]) 
 
 // Makes all the wishes if that wins, and otherwise all but some that are on losing loops.
 fn grant_most(game: Game, player: Player, take solution: Solution, wishes: [u32?]) -> Solution {
-  proved require is_sound(game, solution), are_wishes_of(game, player, wishes)
-  claim is_sound(game, result), result.winners == (old solution).winners
-  claim if every wish in wishes { wish is none } { result == old solution }
-  claim is_granted(game, player, result, wishes),
-    leaves_opponent(game, player, old solution, result)
+  spec is_valid = is_sound(game, old solution) and are_wishes_of(game, player, wishes)
+  claim if is_valid {
+    is_sound(game, result) and result.winners == (old solution).winners
+  }
+
+  claim if is_valid and every wish in wishes { wish is none } { result == old solution }
+  claim if is_valid {
+    is_granted(game, player, result, wishes) and leaves_opponent(game, player, old solution, result)
+  }
 
   if passed_over(solution, wishes).is_empty() { return solution }
 
@@ -88,11 +101,17 @@ fn grant(
   wishes: [u32?],
   is_tried: fn(Size) -> Bool,
 ) -> Solution {
-  proved require is_sound(game, solution), are_wishes_of(game, player, wishes)
-  claim is_sound(game, result), result.winners == solution.winners
-  claim leaves_opponent(game, player, solution, result)
-  claim if is_granted(game, player, solution, wishes) { is_granted(game, player, result, wishes) }
-  claim if every state in 0..wishes.size { is_tried(state) } {
+  spec is_valid = is_sound(game, solution) and are_wishes_of(game, player, wishes)
+  claim if is_valid {
+    is_sound(game, result) and result.winners == solution.winners
+  }
+
+  claim if is_valid { leaves_opponent(game, player, solution, result) }
+  claim if is_valid and is_granted(game, player, solution, wishes) {
+    is_granted(game, player, result, wishes)
+  }
+
+  claim if is_valid and every state in 0..wishes.size { is_tried(state) } {
     is_granted(game, player, result, wishes)
   }
 
@@ -118,7 +137,7 @@ fn grant(
     choices: after.choices,
   }
 
-  proof {
+  proof if is_valid {
     switch_is_sound(switch, after)
     switch_grants(switch, after)
   }
@@ -128,7 +147,7 @@ fn grant(
 
 // The states that have a wish, and a different move.
 fn passed_over(solution: Solution, wishes: [u32?]) -> List<Size> {
-  proved require wishes.size == solution.choices.size
+  require wishes.size == solution.choices.size
   claim result.is_empty()
     == every state, wish in wishes { wish is none or solution.choices[state] == wish }
 
@@ -142,7 +161,7 @@ fn passed_over(solution: Solution, wishes: [u32?]) -> List<Size> {
 
 // The game in which a state that has a wish has no other move.
 fn narrowed(game: Game, wishes: [u32?]) -> Game {
-  proved require are_legal(game, wishes)
+  require wishes.size == game.state_count()
   claim is_narrowed(result, game, wishes)
 
   var moves = Graph.new()

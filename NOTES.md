@@ -30,6 +30,8 @@
    moves.
 10. My preferences never change who wins a state.
 11. If I prefer nothing anywhere, I get just the solution that I get without a preference.
+12. The package never stops me from releasing a program that uses it as README.md describes, whatever
+    my type of state.
 
 ## Other rules
 - In a game without draws, a winning move is one that's sure to win, and needn't be the quickest.

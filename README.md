@@ -87,6 +87,21 @@ A region with an unknown state is refused before anything is asked.
 `explore` doesn't know the goal, so it goes on past targets and unsafe states. Give those no moves if
 the game would otherwise have endlessly many states.
 
+**Your program can be released whatever its type of state,** with no proof of your own. Its release
+proves nothing about your states unless a claim of yours rests on one of the package's. That one is then
+proved again for your type, which may fail for nested lists, arrays or records. This is proved for
+`Game<Int>`, for instance, and not for `Game<List<F64>>`:
+
+```stet
+fn solve_and_check(game: Game<Int>) {
+  claim never fails
+
+  game.check(game.solve())
+}
+```
+
+If yours isn't proved, write `tested claim` in its place, or number your states and use those Ints.
+
 ## Preferences
 A state may have several winning moves. To choose among them, give `solve_preferring` a function that
 returns the move that you'd like a state's owner to make, or none. It serves both players, and you get
@@ -269,6 +284,8 @@ calls give a verdict:
   model, which tries every strategy. For large games, the tests only count how many are passed over in a
   few lines, rings and other regular shapes.
 - That building an arena or a game doesn't panic, and how often your other functions are called.
+- That a program which adds the package can be released. test/releases.py releases some that make every
+  call with nested types of state, and checks that none needed a proof about its type.
 - That nothing is asked before an unknown state is refused, and which defeat is shown if there are several.
 - That `solve` and the checks take linear time for reachability, safety and games with draws.
   test/growth.stet fails if a game that's 64 times as large takes over 512 times as long. The times for
@@ -281,7 +298,8 @@ calls give a verdict:
 - The solver and the checker work on numbered states, so their proofs hold for any type of state. The
   calls that turn states into numbers and back are proved for `Int` and `(Text, F64)`, and for the
   states in examples/ that use them. `explore` is proved for `Int` and those states, and the laws in
-  terms of your own functions for `Int`. Other types run the same code, but have no proof here.
+  terms of your own functions for `Int`. Other types run the same code, but have no proof here. For
+  every type, that an arena's states are in order is also checked as it's built.
 - They suppose that your functions have no effects, and return the same answer each time.
 - The proofs about verdicts, and about which preferences are made, suppose that your strategy or
   preference has an answer for every state, even if that's none. One that would panic at a state where it

@@ -23,13 +23,21 @@ import ./src/solver
 // Either `:hero`, who has the goal, or `:rival`, who wins by denying it.
 pub type Player = numbered.Player
 
-// The states, who owns each, and the moves between them. The states are kept in order, and a
-// state's position is its number.
-pub type Arena<S: Ordered + Copy + Owned> {
-  states: Frozen<List<S>>,
-  numbered: Frozen<numbered.Arena>,
+// The states are kept in order, and a state's position is its number.
+//
+// Generic types here have a `where` and never a claim, and generic code has no `proved require`. An
+// importer would have to prove those for their type of state, whose order may be beyond the prover.
+type States<S: Ordered + Copy + Owned> = List<S> where are_neighbors_in_order(it)
+
+fn are_neighbors_in_order<S: Ordered>(states: [S]) -> Bool {
+  every at, state in states { state == state and (at == 0 or states[at - 1] < state) }
 }
-  claim is_increasing(@states), @states.size == @numbered.owners.size
+
+// The states, who owns each, and the moves between them.
+pub type Arena<S: Ordered + Copy + Owned> {
+  states: Frozen<States<S>>,
+  numbered: Frozen<numbered.Arena>,
+} where states.size == numbered.owners.size
 
 pub type ArenaError<S> =
   // A move leads to a state that wasn't listed.
@@ -157,8 +165,8 @@ fn Arena.with_goal(self, take goal: numbered.Goal) -> Game<S> {
 }
 
 // An arena and a goal. It shares the arena's memory, so one arena can cheaply have many goals.
-pub type Game<S: Ordered + Copy + Owned> { states: Frozen<List<S>>, numbered: numbered.Game }
-  claim is_increasing(@states), @states.size == @numbered.state_count()
+pub type Game<S: Ordered + Copy + Owned> { states: Frozen<States<S>>, numbered: numbered.Game }
+  where states.size == numbered.state_count()
 
 // Finds each state's winner, and a strategy for each player that wins from all of their states.
 pub fn Game.solve(self) -> Solution<S> {
@@ -179,7 +187,11 @@ pub fn Game.solve(self) -> Solution<S> {
   claim terminates
 
   solution = Solution { states: @states, numbered: solver.solve(@numbered) }
-  proof answers_carry_over(self, solution)
+  proof {
+    states_have_their_numbers(@states)
+    answers_carry_over(self, solution)
+  }
+
   solution
 }
 
@@ -375,11 +387,13 @@ Defeat<S: Shown> is Shown {
 pub type Ending = defeats.Ending
 
 pub type Solution<S: Ordered + Copy + Owned> {
-  states: Frozen<List<S>>,
+  states: Frozen<States<S>>,
   numbered: numbered.Solution,
+} where states.size == numbered.winners.size, are_states(numbered.choices, states.size)
+
+fn are_states(choices: [u32?], count: Size) -> Bool {
+  choices.all(choice => if choice is some(state) { state < count } else { true })
 }
-  claim is_increasing(@states), @states.size == @numbered.winners.size
-  claim plays.are_below(@numbered.choices, @states.size)
 
 // Who can force a win from a state. It's none only if the state isn't in the arena.
 pub fn Solution.winner(self, state: S) -> Player? {
@@ -420,8 +434,11 @@ pub fn Solution.winning_move(self, state: S) -> S? {
 }
 
 fn distinct_in_order<S: Ordered + Copy + Owned>(states: [S]) -> List<S> {
-  proved require every state in states { state == state }
+  require every state in states { state == state }
   claim is_increasing(result) and has_all(result, states) and has_all(states, result)
+
+  // So the test that `States` makes never fails.
+  claim are_neighbors_in_order(result)
 
   prove is_strict_weak_order(states, (a, b) => a < b)
   var ordered = states.sorted()

@@ -19,10 +19,9 @@ pub fn Arena.with_draws(self, result_of: fn(S) -> GameResult?) -> DrawGame<S> {
 
 // An arena and its states' results. Like a `Game`, it shares the arena's memory.
 pub type DrawGame<S: Ordered + Copy + Owned> {
-  states: Frozen<List<S>>,
+  states: Frozen<States<S>>,
   numbered: numbered.DrawGame,
-}
-  claim is_increasing(@states), @states.size == @numbered.state_count()
+} where states.size == numbered.state_count()
 
 // Finds each state's outcome, and a best move wherever play goes on.
 pub fn DrawGame.solve(self) -> DrawSolution<S> {
@@ -185,8 +184,8 @@ pub fn DrawGame.check(self, solution: DrawSolution<S>) fails SolutionError<S> {
 }
 
 // Both lists are in order, so where they first differ, the lesser state isn't in the other list.
-fn check_same_states<S: Ordered + Copy + Owned>(wanted: [S], found: [S]) fails SolutionError<S> {
-  proved require is_increasing(wanted), is_increasing(found)
+fn check_same_states<S: Ordered + Copy + Owned>(wanted: States<S>, found: States<S>)
+    fails SolutionError<S> {
   claim succeeds == are_same(wanted, found)
   claim if fails :missing_state(state) { wanted.has(state) and not found.has(state) }
   claim if fails :extra_state(state) { found.has(state) and not wanted.has(state) }
@@ -221,11 +220,9 @@ SolutionError<S: Shown> is Shown {
 }
 
 pub type DrawSolution<S: Ordered + Copy + Owned> {
-  states: Frozen<List<S>>,
+  states: Frozen<States<S>>,
   numbered: numbered.DrawSolution,
-}
-  claim is_increasing(@states), @states.size == @numbered.outcomes.size
-  claim plays.are_below(@numbered.choices, @states.size)
+} where states.size == numbered.outcomes.size, are_states(numbered.choices, states.size)
 
 // It's none only if the state isn't in the arena.
 pub fn DrawSolution.outcome(self, state: S) -> Outcome? {

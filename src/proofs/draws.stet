@@ -88,6 +88,7 @@ proof fn described_move_loses_no_ground<S: Ordered + Copy + Owned>(
     and solution.outcome_of(to) is some(later)
     and perfect.is_no_worse(player, earlier, later, 1)
 
+  states_have_their_numbers(game.states)
   if game.states.find(from) is some(source) and moves(from).find(to) is some(at) {
     target = game.numbered.arena.moves.successors(source)[at]
     perfect.move_loses_no_ground(game.numbered, solution.numbered.outcomes, player, source, target)

@@ -2,6 +2,32 @@
 
 part of games
 
+// `States` only compares neighbors, which takes linear time. The claims need every pair in order.
+proof fn all_are_in_order<S: Ordered>(states: [S]) {
+  about is_increasing(states)
+  spec is_checked = states.size <= plays.max_list_size and are_neighbors_in_order(states)
+  claim if is_checked { is_increasing(states) }
+
+  if is_checked {
+    prove every later in 0..states.size {
+      every earlier in 0..later { states[earlier] < states[later] }
+    } by {
+      pair_is_in_order(states, earlier, later)
+    }
+  }
+}
+
+proof fn pair_is_in_order<S: Ordered>(states: [S], earlier: Int, later: Int) {
+  require 0 <= earlier < later < states.size <= plays.max_list_size, are_neighbors_in_order(states)
+  claim states[earlier] < states[later]
+  decreases later
+
+  if earlier < later - 1 {
+    pair_is_in_order(states, earlier, later - 1)
+    prove states[later - 1] < states[later]
+  }
+}
+
 proof fn states_have_their_numbers<S: Ordered>(states: [S]) {
   require is_increasing(states)
   claim every number, state in states { states.find(state) == number }
@@ -56,6 +82,11 @@ internal proof fn described_play_goes_well<S: Ordered + Copy + Owned>(
 
   claim plays.goes_well(game.numbered, player, solution.numbered.choices, numbers)
 
+  spec last = play[play.size - 1]
+  claim if owner(last) == player and not game.goal_stops_at(last) {
+    solution.move_from(last) is some(next) and moves(last).has(next)
+  }
+
   states_have_their_numbers(game.states)
   prove every step in 1..play.size {
     if game.states.has(play[step - 1]) {
@@ -87,6 +118,26 @@ internal proof fn described_play_goes_well<S: Ordered + Copy + Owned>(
 
   prove plays.wins_from(game.numbered, player, solution.numbered.choices, numbers[0])
   prove plays.is_play(game.numbered, player, solution.numbered.choices, numbers)
+  prove plays.goes_well(game.numbered, player, solution.numbered.choices, numbers)
+  described_choice_is_legal(arena, owner, moves, game, solution, player, last)
+}
+
+proof fn described_choice_is_legal<S: Ordered + Copy + Owned>(
+  arena: Arena<S>,
+  owner: fn(S) -> Player,
+  moves: fn(S) -> List<S>,
+  game: Game<S>,
+  solution: Solution<S>,
+  player: Player,
+  state: S,
+) {
+  require arena.is_described_by(owner, moves), game.is_played_on(arena)
+  require identical(solution.states, game.states)
+  require game.states.find(state) is some(number)
+    and plays.can_stand_at(game.numbered, player, solution.numbered.choices, number)
+  claim if owner(state) == player and not game.goal_stops_at(state) {
+    solution.move_from(state) is some(next) and moves(state).has(next)
+  }
 }
 
 proof fn described_move_is_allowed<S: Ordered + Copy + Owned>(

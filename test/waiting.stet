@@ -1,0 +1,76 @@
+// Solves parity games of two priorities, in which a player can stay put and would lose by doing so
+// forever. They'd take minutes if each such state cost a round of the solver.
+
+import games { Arena, Game, Player, Solution }
+
+const time_limit = 5s
+
+fn numbers(count: Size) -> List<Int> { List.filled_by(count, n => n) }
+
+fn timed(name: Str, game: Game<Int>, preference: fn(Int) -> Int?) -> Solution<Int> {
+  began = Clock.monotonic()
+  solution = game.solve_preferring(preference)
+  taken = Clock.monotonic() - began
+
+  Console.print("{name}: solved in {taken.ms()} ms")
+  if taken > time_limit { panic("it should take a few seconds at most") }
+
+  game.check(solution)
+  solution
+}
+
+// An even state can only move on, and an odd one can also stay put.
+fn ring_moves(size: Size, state: Int) -> List<Int> {
+  if state % 2 == 0 { [(state + 1) % size] } else { [state, (state + 1) % size] }
+}
+
+fn ring(size: Size, owner: Player) -> Arena<Int> {
+  Arena<Int>.new(numbers(size), _ => owner, state => ring_moves(size, state))
+}
+
+fn ring_priority(state: Int) -> Int { 2 - state % 2 }
+
+fn expect_answer(solution: Solution<Int>, size: Size, winner: Player, move: fn(Int) -> Int?) {
+  if solution.region(winner) != numbers(size) { panic("one player should win every state") }
+  if numbers(size).any(state => solution.winning_move(state) != move(state)) {
+    panic("that's the wrong move")
+  }
+}
+
+fn all_prefer_to_stay(size: Size, owner: Player) {
+  game = ring(size, owner).parity(state => ring_priority(state) + Int(owner == :rival))
+  solution = timed("the {owner}'s ring of {size}", game, state => state)
+  expect_answer(solution, size, owner, state => (state + 1) % size)
+}
+
+fn one_prefers_to_stay(size: Size) {
+  game = ring(size, :hero).parity(ring_priority)
+  solution = timed("one preference", game, state => if state == 1 { 1 } else { none })
+  expect_answer(solution, size, :hero, state => (state + 1) % size)
+}
+
+fn the_last_is_a_trap(size: Size) {
+  arena = Arena<Int>.new(
+    numbers(size),
+    _ => :hero,
+    state => if state == size - 1 { [state] } else { ring_moves(size, state) },
+  )
+
+  expect_answer(timed("a trap", arena.parity(ring_priority), _ => none), size, :rival, _ => none)
+}
+
+fn one_may_stay(size: Size) {
+  game = ring(size, :hero).parity(state => if state == 5 { 2 } else { ring_priority(state) })
+  solution = timed("one may stay", game, state => state)
+  expect_answer(solution, size, :hero, state => if state == 5 { 5 } else { (state + 1) % size })
+}
+
+fn main() {
+  for size in [2000, 20_000, 100_000] {
+    for owner in Player.all { all_prefer_to_stay(size, owner) }
+  }
+
+  one_prefers_to_stay(100_000)
+  the_last_is_a_trap(100_000)
+  one_may_stay(100_000)
+}

@@ -2,6 +2,7 @@
 // forever. They'd take minutes if each such state cost a round of the solver.
 
 import games { Arena, Game, Player, Solution }
+import random
 
 const time_limit = 5s
 
@@ -65,6 +66,44 @@ fn one_may_stay(size: Size) {
   expect_answer(solution, size, :hero, state => if state == 5 { 5 } else { (state + 1) % size })
 }
 
+// Draws a game whose states are in a line, in any order. Each moves a little way on, and may stay
+// put, though that never helps its owner. The last is a trap, or goes back to the first.
+fn drawn_game(edit rng: random.Rng, size: Size) -> Game<Int> {
+  var line = numbers(size)
+  rng.shuffle(edit line)
+
+  low = rng.below(7) - 3
+  (wins_low, wins_high) = if low % 2 == 0 { (Player.hero, Player.rival) } else { (:rival, :hero) }
+  (stride, is_ring) = (1 + rng.below(3), rng.below(2) == 0)
+
+  var owners = List.filled(size, wins_high), priorities = List.filled(size, low)
+  var moves = List.filled(size, List<Int>())
+  for at, state in line {
+    if at == size - 1 {
+      moves[state] = [if is_ring { line[0] } else { state }]
+      continue
+    }
+
+    if rng.below(2) == 0 { (owners[state], priorities[state]) = (wins_low, low + 1) }
+    onward = List.filled_by(1 + rng.below(2), _ => line[min(at + 1 + rng.below(stride), size - 1)])
+    moves[state] = onward + List.filled(rng.below(3), state)
+    rng.shuffle(edit moves[state])
+  }
+
+  arena = Arena<Int>.new(line, state => owners[state], state => moves[state])
+  arena.parity(state => priorities[state])
+}
+
+fn any_may_stay(size: Size) {
+  var rng = random.new(1)
+  for round in 0..12 {
+    game = drawn_game(edit rng, size)
+    _ = timed("game {round}", game, _ => none)
+    _ = timed("game {round}, all staying", game, state => state)
+    _ = timed("game {round}, a few staying", game, state => if state < 3 { state } else { none })
+  }
+}
+
 fn main() {
   for size in [2000, 20_000, 100_000] {
     for owner in Player.all { all_prefer_to_stay(size, owner) }
@@ -73,4 +112,5 @@ fn main() {
   one_prefers_to_stay(100_000)
   the_last_is_a_trap(100_000)
   one_may_stay(100_000)
+  any_may_stay(100_000)
 }

@@ -269,8 +269,8 @@ fn Solver.top_states(self, start: Size) -> (Player, List<u32>) {
 }
 
 // Gives `player` the targets, and each state of the subgame from which they can force play into
-// one. Returns the start of the subgame that's left. It takes time linear in the subgame's states
-// and the moves to and from them.
+// one, unless the opponent stays put and loses by that. Returns the start of the subgame that's
+// left. It takes time linear in the subgame's states and the moves to and from them.
 fn Solver.attract(edit self, player: Player, start: Size, targets: [u32]) -> Size {
   proved require @has_in_order(start, targets)
   claim @keeps(old self, start), start + targets.size <= result <= @order.size
@@ -360,7 +360,7 @@ fn Solver.draw_in(
     if @game.arena.owners[from] == player {
       @choices[from] = state
     } else {
-      if @escapes[from] == 0 { @escapes[from] = @count_moves_within(from, start) }
+      if @escapes[from] == 0 { @escapes[from] = @count_escapes(player, from, start) }
       @escapes[from] -= 1
       if @escapes[from] > 0 {
         proof @move_is_counted(before, player, start, next + 1, end, end, from, sources[done + 1..])
@@ -397,11 +397,21 @@ fn move_to(edit order: [u32], edit positions: [u32], state: u32, position: Size)
   positions.swap(state, displaced)
 }
 
-fn Solver.count_moves_within(self, state: u32, start: Size) -> Size {
-  proved require moves_from(@game, state).size > 0
-  claim result == @moves_past(state, start)
+// Counts the moves by which the opponent might keep a state from `player`. Staying put isn't one if
+// `player` would win that loop, or else a line of such states would take a round for each. Only a
+// parity game needs that, since the others never take a second round.
+fn Solver.count_escapes(self, player: Player, state: u32, start: Size) -> Size {
+  proved require moves_from(@game, state).size > 0, @at(state) >= start
+  claim result == @moves_past(state, start) - @futile_waits(player, state)
 
-  @game.arena.moves.successors(state).count(target => @positions[target] >= start)
+  moves = @game.arena.moves.successors(state)
+  within = moves.count(target => @positions[target] >= start)
+  waits = moves.count(target => target == state)
+  if waits > 0 and @game.goal is :parity(priorities) and favored_by(priorities[state]) == player {
+    within - waits
+  } else {
+    within
+  }
 }
 
 // Chooses a move that stays in the subgame.

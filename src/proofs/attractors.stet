@@ -67,13 +67,16 @@ spec fn Solver.are_attracted(self, player: Player, start: Int, first: Int, end: 
   }
 }
 
-// The player can make sure that the next state is an earlier one.
+// The player can make sure that the next state is an earlier one, or else is this one, whose loop
+// they win.
 spec fn Solver.is_attracted(self, player: Player, start: Int, state: Int) -> Bool {
   moves = moves_from(@game, state)
   if @is_owned_by(state, player) {
     @choice(state) is some(choice) and moves.has(choice) and start <= @at(choice) < @at(state)
   } else {
-    moves.size > 0 and every to in moves { @at(to) < @at(state) }
+    moves.size > 0 and every to in moves {
+      @at(to) < @at(state) or (to == state and favors(@game, player, state))
+    }
   }
 }
 
@@ -92,6 +95,15 @@ spec fn Solver.moves_past(self, state: Int, start: Int) -> Int {
   claim result >= 0
 
   moves_from(@game, state).count(to => @at(to) >= start)
+}
+
+// How many of a state's moves stay put, if `player` would win a parity game by that.
+spec fn Solver.futile_waits(self, player: Player, state: u32) -> Int {
+  if @game.goal is :parity(_) and favors(@game, player, state) {
+    moves_from(@game, state).count_of(state)
+  } else {
+    0
+  }
 }
 
 // The search has seen each move into `order[start..next]`, apart from one for each of the `pending`
@@ -122,9 +134,9 @@ spec fn Solver.is_counted(
   if unseen == @moves_past(state, start) { return @escapes.get(state) == 0 }
 
   not @is_owned_by(state, player)
-    and 0 < unseen < @moves_past(state, start)
+    and @futile_waits(player, state) < unseen < @moves_past(state, start)
     and @escapes.get(state) is some(escapes)
-    and escapes == unseen
+    and escapes == unseen - @futile_waits(player, state)
 }
 
 // Swapping later states about changes no count.
@@ -185,13 +197,32 @@ proof fn Solver.pending_move_counts(
 ) {
   require @are_counted(player, start, next, end, [from] + rest),
     from < @order.size,
-    @at(from) >= end
-  claim (if @escapes[from] == 0 { @moves_past(from, start) } else { @escapes[from] })
+    next <= end <= @at(from)
+
+  spec waits = @futile_waits(player, from)
+  claim (if @escapes[from] == 0 { @moves_past(from, start) } else { @escapes[from] + waits })
     == @moves_past(from, next) + rest.count_of(from) + 1
-  claim @moves_past(from, next) + rest.count_of(from) >= 0
-  claim if @moves_past(from, next) == 0 {
-    every to in moves_from(@game, from) { @at(to) < next }
+  claim @moves_past(from, next) >= waits, rest.count_of(from) >= 0
+  claim if @moves_past(from, next) == waits {
+    every to in moves_from(@game, from) {
+      @at(to) < next or (to == from and favors(@game, player, from))
+    }
   }
+
+  @waits_are_moves_past(moves_from(@game, from), from, next)
+}
+
+// A state's moves to `order[start..]` include those that stay put, if it's there itself.
+proof fn Solver.waits_are_moves_past(self, moves: [u32], state: u32, start: Int) {
+  require @at(state) >= start
+  claim moves.count_of(state) <= moves.count(to => @at(to) >= start)
+  claim if moves.count_of(state) == moves.count(to => @at(to) >= start) {
+    every to in moves { to == state or @at(to) < start }
+  }
+
+  decreases moves.size
+
+  if moves.size > 0 { @waits_are_moves_past(moves[..moves.size - 1], state, start) }
 }
 
 // A pending move is done with once its source is in the attractor, or has counted it off.
@@ -215,7 +246,8 @@ proof fn Solver.move_is_counted(
   require @at(from) < end
     or (not @is_owned_by(from, player)
       and @escapes[from] > 0
-      and @escapes[from] == before.moves_past(from, next) + rest.count_of(from))
+      and @escapes[from] + before.futile_waits(player, from)
+        == before.moves_past(from, next) + rest.count_of(from))
   claim @are_counted(player, start, next, end, rest)
 
   @counts_are_kept(before, was, start)

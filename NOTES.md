@@ -1,14 +1,7 @@
 # Notes
 
 ## Open questions
-1. **What should happen to preferences that would lose the game?** The ticket says to make every
-   preferred move that's legal and goes to a state that its owner wins. But such moves can close a loop
-   that the owner loses. In the ticket's reachability game, give 1 a move to itself and prefer it: the
-   hero never gets to 0. Or prefer that the lift always stays put. That would break rules 2 and 4, so
-   the rules come first, and a preference on the loop is passed over, with no error. Is that right?
-2. **Must a large game pass over no more than it has to?** Making sure takes another solve for each
-   preference that's passed over, which would break rule 6. So that's only done in full for small games
-   (README.md has the size). A large one may pass over more of a loop's preferences than it had to.
+There are none.
 
 ## Rules that must always hold
 1. In a reachability, safety or parity game, every state has exactly one winner. In a game with draws,

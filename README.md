@@ -132,6 +132,27 @@ passed over, with no error, so compare `winning_move` with yours if you need to 
   most 5 million, for k usable preferences, n states, m moves and d distinct priorities (1 for the other
   goals). Making sure takes a solve for each, so a larger game may pass over more than it had to.
 
+**Past that limit, you can lose nearly all of your preferences where losing one would do, and this can
+happen at 2,000 states.** Say that the hero has to reach 0. The hero's 1 has the moves 0 and 2, and prefers
+2. The rival's 2 can move to any state but 0 and itself. Every other state is the hero's, has the moves 0
+and 1, and prefers 1. Only 1's preference has to go.
+
+| States | Other preferences that go too |
+|-|-|
+| 1,000 | none |
+| 2,000 | 1,372 of 1,997 |
+| 100,000 | 99,985 of 99,997 |
+
+To get them back, drop the one that's to blame, and solve again. Preferences that can all be made
+together always are, in a game of any size, so here all the rest come back:
+
+```stet
+solution = game.solve_preferring(state => if state == 1 { none } else { preference(state) })
+```
+
+If you don't know which to drop, start with just those that were made, and add the others in batches.
+Keep a batch if nothing is then passed over, and otherwise try each half of it.
+
 Games with draws take no preference, since the order of your moves settles their ties.
 
 ## Games with draws

@@ -120,3 +120,22 @@ test "a preference is kept if its loop has to be broken elsewhere anyway" {
   solution = preferring(game, [(first, 3), (second, first)])
   expect solution.winning_move(first) == 0 and solution.winning_move(second) == first
 }
+
+// The rival's 2 can go back to 1, so 1 can't move to 2. All the rest prefer to move to 1.
+test "only the preference that's to blame is lost, if the game is small or that one is dropped" {
+  (size, is_dropped) = each((1000, false), (2000, true), (100_000, true))
+  states = List.filled_by(size, state => state)
+  moves = states.map(state => match state {
+    0 => List<Int>()
+    1 => [0, 2]
+    2 => states.filter(to => to != 0 and to != 2)
+    else => [0, 1]
+  })
+
+  solution = reach_0(moves, [2]).solve_preferring(state => {
+    if state != 1 { 1 } else if is_dropped { none } else { 2 }
+  })
+
+  expect solution.region(:hero) == states and solution.winning_move(1) == 0
+  expect states[3..].all(state => solution.winning_move(state) == 1)
+}

@@ -222,8 +222,8 @@ some 90 MB. With draws (test/large_draws.stet), solving such a game and checking
 under a second. An arena holds up to 2^30 states.
 
 `solve_preferring` solves the game once, and once more for each player whose preferences change a move.
-Where they clash it takes another solve, a search like a check's, and up to a fixed amount of work on
-second tries. So reachability and safety are still O(n + m). At a million states
+Where they clash it takes another solve, a search like a check's, and up to 5 million / ((n + m) × d)
+more solves as second tries. So reachability and safety are still O(n + m). At a million states
 (test/large_preferences.stet), lines, rings and grids take under a second. A random game in which
 thousands of preferences clash takes about 4 seconds, or 9 with eight priorities, in some 200 MB.
 
@@ -232,10 +232,28 @@ you can. These have about as many priorities as states:
 
 | Game | Time to solve |
 |-|-|
-| 100,000 states, each with just a move to itself | over two minutes |
+| 100,000 states, each with just a move to itself | 90 seconds |
 | 40,000 states, each with two random moves | from under a second to over four minutes |
 | 1,000 unconnected random games of ten states, in one arena | over four minutes |
-| 2,000 states, each with a move to itself and two random moves to states no later than itself | over four minutes |
+
+**Two priorities can be slow too,** taking up to O(n × (n + m)). That happens when a player has a long
+line of places to wait, and loses them one at a time. Waiting by a move from a state to itself doesn't
+cause it: such lines and rings of 100,000 states take under a second, with or without preferences
+(test/waiting.stet). But a wait that takes two moves does, as when the players take turns.
+
+Take a ring of stops, each of which is three of the hero's states. The first has priority 2, and moves to
+the second. The second can move to the next stop, or *wait* by moving to the third, which only moves back.
+Those two have priority 1. If the last stop can only wait, 120,000 states take 45 seconds to solve.
+
+**A preference can make a quick parity game slow,** since it's tried by solving the game with no other
+move at its state. That may be a slow game, and each second try solves another. So don't prefer a wait
+that would lose if it went on forever.
+
+| Game | Preference | `solve` | `solve_preferring` |
+|-|-|-|-|
+| That ring of stops, where the last can move on too, with 3,000 states | always wait | under 1 ms | 8 seconds |
+| The same, with 30,000 states | always wait | 1 ms | 90 seconds |
+| A ring of 100,000 hero's states that can each stay put, where state s has priority s + 1 | always stay put | 4 ms | 100 seconds |
 
 A check can be slow too. It took 24 seconds for 40,000 states whose loops nest 20,000 deep.
 
@@ -309,9 +327,10 @@ calls give a verdict:
   call with nested types of state, and checks that none needed a proof about its type.
 - That nothing is asked before an unknown state is refused, and which defeat is shown if there are several.
 - That `solve` and the checks take linear time for reachability, safety and games with draws.
-  test/growth.stet fails if a game that's 64 times as large takes over 512 times as long. The times for
-  parity and for preferences, and all the figures for memory, were only measured on a few games. Other
-  games can be far slower (REVIEWS.md).
+  test/growth.stet fails if a game that's 64 times as large takes over 512 times as long. test/waiting.stet
+  fails if a line or ring of two priorities, whose states may stay put, takes over 5 seconds. The other
+  times for parity and for preferences, and all the figures for memory, were only measured on a few
+  games. Other games can be far slower (see Speed).
 
 **Where the proofs stop**
 - They're about finite plays. That this covers endless ones is a short argument on paper: the highest

@@ -286,24 +286,11 @@ pub fn Game.check_strategy(self, player: Player, region: [S], strategy: fn(S) ->
 
   starts =
     region.map(state => Int(number_of(@states, state) else fail Rejection<S>.unknown_state(state)))
-  prove starts == @numbers_of(region)
   asking.Answers { reached, choices } = asking.follow(@numbered, player, starts, number => {
     u32(try number_of(@states, try strategy(@states[number])))
   })
 
   spec visited = reached
-  prove choices.size == @states.size and @choices_of(strategy).size == @states.size
-  prove every number in visited {
-    if plays.is_turn_of(@numbered, player, number) {
-      choices[number] == choice_of(@states, strategy(@states[number]))
-    }
-  }
-
-  prove every number in visited {
-    if plays.is_turn_of(@numbered, player, number) {
-      choices[number] == @choices_of(strategy)[number]
-    }
-  }
 
   proof plays.only_reached_choices_matter(
     @numbered,

@@ -34,33 +34,29 @@ pub fn follow(game: Game, player: Player, starts: [Int], strategy: fn(Size) -> u
 
   var choices = List<u32?>.filled(game.state_count(), none)
   var is_reached = List.filled(game.state_count(), false), reached = List<u32>()
-  prove are_marked(reached, is_reached) by { unfold are_marked(reached, is_reached) }
   reach_all(starts.map(start => u32(start)), edit is_reached, edit reached)
-  prove every state in reached { starts.has(state) and state < game.state_count() }
   proof plays.starts_are_reached(game, player, choices, starts)
 
   var done = 0
   while done < reached.size {
-    invariant 0 <= done <= reached.size, choices.size == game.state_count()
     invariant are_marked(reached, is_reached), are_distinct(reached)
-    invariant every state in reached { state < game.state_count() }
-    invariant every start in starts { plays.is_among(reached, start) }
     invariant every state in reached { plays.is_reached(game, player, choices, starts, state) }
     invariant every state in 0..choices.size {
       choices[state] is none or any at in 0..done { reached[at] == state }
     }
 
-    invariant were_answered(choices)
     invariant every ask(asked, _, _) returned _ {
       any at in 0..done { reached[at] == asked }
     }
 
+    // Each state that's done has the strategy's answer, if it needs one.
     invariant every at in 0..done {
       if plays.is_turn_of(game, player, reached[at]) {
         is_answer(strategy, reached[at], choices[reached[at]])
       }
     }
 
+    // Wherever play can go from one has been reached.
     invariant every at in 0..done {
       every to: Int {
         if plays.allows(game, player, choices, reached[at], to) { plays.is_among(reached, to) }
@@ -139,13 +135,7 @@ fn reach_all(states: [u32], edit is_reached: [Bool], edit reached: List<u32>) {
 
   claim every at in (old reached).size..reached.size { states.has(reached[at]) }
 
-  for done, state in states {
-    invariant if were_marked { are_marked(reached, is_reached) }
-    invariant reached.size >= (old reached).size
-      and every at, other in old reached { reached[at] == other }
-    invariant every other in states[..done] { is_reached.get(other) == true }
-    invariant every at in (old reached).size..reached.size { states.has(reached[at]) }
-
+  for state in states {
     if not is_reached[state] {
       is_reached[state] = true
       reached.push(state)

@@ -209,6 +209,7 @@ proof fn Solver.pending_move_counts(
     }
   }
 
+  // Its moves to itself are never seen, since the search hasn't got to it.
   @waits_are_moves_past(moves_from(@game, from), from, next)
 }
 

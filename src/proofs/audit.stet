@@ -70,7 +70,6 @@ proof fn undisputed_outcomes_are_right(game: DrawGame, player: Player, outcomes:
       is_win_within(outcome, player, limit) == can_win_within(game, player, state, limit)
     }
   } by {
-    prove agrees(game, player, outcomes, state, limit)
     successors_are_right(game, player, outcomes, state, limit)
   }
 }

@@ -87,7 +87,6 @@ internal proof fn described_play_goes_well<S: Ordered + Copy + Owned>(
     solution.move_from(last) is some(next) and moves(last).has(next)
   }
 
-  states_have_their_numbers(game.states)
   prove every step in 1..play.size {
     if game.states.has(play[step - 1]) {
       plays.allows(
@@ -112,13 +111,8 @@ internal proof fn described_play_goes_well<S: Ordered + Copy + Owned>(
   }
 
   prove every at in 0..play.size { game.states.has(play[at]) }
-  prove every at, number in numbers {
-    0 <= number < game.states.size and game.states[number] == play[at]
-  }
 
-  prove plays.wins_from(game.numbered, player, solution.numbered.choices, numbers[0])
   prove plays.is_play(game.numbered, player, solution.numbered.choices, numbers)
-  prove plays.goes_well(game.numbered, player, solution.numbered.choices, numbers)
   described_choice_is_legal(arena, owner, moves, game, solution, player, last)
 }
 
@@ -160,9 +154,6 @@ proof fn described_move_is_allowed<S: Ordered + Copy + Owned>(
     and plays.allows(game.numbered, player, solution.numbered.choices, source, target)
 
   states_have_their_numbers(game.states)
-  if game.states.find(from) is some(source) and moves(from).find(to) is some(at) {
-    prove game.states[game.numbered.arena.moves.successors(source)[at]] == to
-  }
 }
 
 spec fn Game.goal_stops_at(self, state: S) -> Bool {

@@ -58,14 +58,6 @@ pub proof fn play_is_shared(
   }
 
   if is_play(game, player, a, play) or is_play(game, player, b, play) {
-    prove every step in 1..play.size {
-      if is_among(reached, play[step - 1]) {
-        allows(game, player, a, play[step - 1], play[step])
-          and allows(game, player, b, play[step - 1], play[step])
-          and is_among(reached, play[step])
-      }
-    }
-
     prove every step in 0..play.size { is_among(reached, play[step]) }
   }
 }
@@ -125,14 +117,6 @@ pub proof fn more_choices_reach_more(
       if is_reached(game, player, fewer, starts, state) {
         is_reached(game, player, fewer.with_item_at(at, choice), starts, state)
       }
-    }
-  } by {
-    prove every route: Route {
-      if is_play_to(game, player, fewer, starts, route.states, state) {
-        is_reached(game, player, fewer.with_item_at(at, choice), starts, state)
-      }
-    } by {
-      route_reaches(game, player, fewer.with_item_at(at, choice), starts, route, state)
     }
   }
 }

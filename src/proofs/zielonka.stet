@@ -207,6 +207,7 @@ proof fn Solver.round_is_won(self, player: Player, start: Int, inner: Int) {
     if @at(state) >= inner {
       @inner_state_is_won(player, start, inner, state)
     } else {
+      // It's a top state, or is attracted to one.
       @open_state_is_won(player, start, inner, state)
     }
   }
@@ -255,9 +256,9 @@ proof fn Solver.loss_stands(self, player: Player, start: Int, inner: Int, state:
   require state < @order.size, @at(state) >= start, @winner(state) != player
   claim @is_won(start, @order.size, state)
 
-  unfold @is_open(player, start, inner)
-  prove @at(state) >= inner
   @settled_state_is_won(inner, @order.size, state)
+
+  // The attractor shuts the player out, so the moves that have to be faced stay further in.
   prove every to in moves_from(@game, state) {
     if @follows(state, to) and @at(to) >= start { @at(to) >= inner }
   }

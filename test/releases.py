@@ -2,6 +2,7 @@
 # Releases programs that add the package as README.md says, each from a new project. An importer's
 # release proves some of the package's claims again, so the package's own proofs can't show this.
 
+import os
 import random
 import subprocess
 import sys
@@ -10,6 +11,9 @@ from pathlib import Path
 from subprocess import PIPE, STDOUT
 
 PACKAGE = Path(__file__).resolve().parent.parent
+
+# A release uses every core, and the scripts that run beside this one are timed.
+os.nice(19)
 
 
 def run(folder, *command):

@@ -88,8 +88,8 @@ A region with an unknown state is refused before anything is asked.
 the game would otherwise have endlessly many states.
 
 **Your program can be released whatever its type of state,** with no proof of your own. Its release
-proves nothing about your states unless a claim of yours rests on one of the package's. That one is then
-proved again for your type, which may fail for nested lists, arrays or records. This is proved for
+needs no proof about your states, unless a claim of yours rests on one of the package's. That one is then
+proved again for your type, which may fail for lists, arrays or records. This is proved for
 `Game<Int>`, for instance, and not for `Game<List<F64>>`:
 
 ```stet
@@ -222,7 +222,7 @@ some 90 MB. With draws (test/large_draws.stet), solving such a game and checking
 under a second. An arena holds up to 2^30 states.
 
 `solve_preferring` solves the game once, and once more for each player whose preferences change a move.
-Where they clash it takes another solve, a search like a check's, and up to 5 million / ((n + m) × d)
+Where a player's clash it takes another solve, a search like a check's, and up to 5 million / ((n + m) × d)
 more solves as second tries. So reachability and safety are still O(n + m). At a million states
 (test/large_preferences.stet), lines, rings and grids take under a second. A random game in which
 thousands of preferences clash takes about 4 seconds, or 9 with eight priorities, in some 200 MB.
@@ -267,7 +267,7 @@ an outcome is *right* if it says just who can force a win, and in how few moves 
   moves, and a game has your targets, safe states, priorities or results. `explore` finds just the
   states that the starts lead to. An arena is refused only for a NaN or a move to an unlisted state.
 - `solve` gives every state a winner, whose strategy wins from there, for all three goals. It always
-  finishes and never panics. This is proved of the algorithms, and nothing is checked as it runs.
+  finishes and never panics. This is proved of the algorithms, and doesn't rest on a check as it runs.
 - `winner`, `region` and `winning_move` give back that answer, in your own states, and never panic.
   `winning_move` gives a move just where the state's owner can force a win and play goes on.
 - `check_strategy` asks your strategy only about a state that the player owns, that a play from the

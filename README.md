@@ -222,7 +222,7 @@ some 90 MB. With draws (test/large_draws.stet), solving such a game and checking
 under a second. An arena holds up to 2^30 states.
 
 `solve_preferring` solves the game once, and once more for each player whose preferences change a move.
-Where a player's clash it takes another solve, a search like a check's, and up to 5 million / ((n + m) × d)
+If those clash it takes another solve, a search like a check's, and up to 5 million / ((n + m) × d)
 more solves as second tries. So reachability and safety are still O(n + m). At a million states
 (test/large_preferences.stet), lines, rings and grids take under a second. A random game in which
 thousands of preferences clash takes about 4 seconds, or 9 with eight priorities, in some 200 MB.
@@ -246,8 +246,8 @@ the second. The second can move to the next stop, or *wait* by moving to the thi
 Those two have priority 1. If the last stop can only wait, 120,000 states take 45 seconds to solve.
 
 **A preference can make a quick parity game slow,** since it's tried by solving the game with no other
-move at its state. That may be a slow game, and each second try solves another. So don't prefer a wait
-that would lose if it went on forever.
+move at its state. That may be a slow game, and each second try solves another. If that happens, try
+dropping your preferences for waits that would lose if they went on forever.
 
 | Game | Preference | `solve` | `solve_preferring` |
 |-|-|-|-|

@@ -3,6 +3,7 @@
 // is.
 
 import games { Arena, DrawGame, Game, Player }
+import ./helpers { alternate, numbers, time_taken }
 
 const small = 4000
 const growth = 64
@@ -26,7 +27,7 @@ type Goal = reachability | safety | draws
 fn moves(shape: Shape, size: Size, state: Int) -> List<Int> {
   match shape {
     :chain => [max(state - 1, 0), max(state - 2, 0)]
-    :hub => if state == size - 1 { List.filled_by(state, n => n) } else { [max(state - 1, 0)] }
+    :hub => if state == size - 1 { numbers(state) } else { [max(state - 1, 0)] }
     :loops => [state, max(state - 1, 0)]
     :ring => [(state + 1) % size]
   }
@@ -34,11 +35,7 @@ fn moves(shape: Shape, size: Size, state: Int) -> List<Int> {
 
 // The hub's owner is the rival.
 fn arena_of(shape: Shape, size: Size) -> Arena<Int> {
-  Arena<Int>.new(
-    List.filled_by(size, n => n),
-    state => if state % 2 == 0 { :hero } else { :rival },
-    state => moves(shape, size, state),
-  )
+  Arena<Int>.new(numbers(size), alternate, state => moves(shape, size, state))
 }
 
 // No play ends in a ring.
@@ -87,12 +84,7 @@ fn time_of(shape: Shape, goal: Goal, size: Size) -> Duration {
 // The quickest of a few runs, which is the one that was least disturbed.
 fn best_time<E>(run: fn() fails E) -> Duration fails E {
   var best = 1h
-  for _ in 0..5 {
-    began = Clock.monotonic()
-    run()
-    best = min(best, Clock.monotonic() - began)
-  }
-
+  for _ in 0..5 { best = min(best, time_taken(run)) }
   best
 }
 

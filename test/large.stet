@@ -1,34 +1,19 @@
 // Solves games of a million states, in shapes that would take hours if a step were quadratic, and
 // would overflow the stack if one recursed. The checker has to accept each answer.
 
-import games { Arena, Defeat, Ending, Game, Player }
+import games { Arena, Defeat, Ending, Game, Solution }
 import random
+import ./helpers { alternate, million, numbers, timed }
 
-const million = 1_000_000
-
-fn numbers(count: Size) -> List<Int> { List.filled_by(count, n => n) }
-
-fn alternate(state: Int) -> Player {
-  if state % 2 == 0 { :hero } else { :rival }
-}
-
-// Returns how many states the hero wins.
-fn timed_solve(name: Str, game: Game<Int>) -> Size {
-  began = Clock.monotonic()
-  solution = game.solve()
-  solved = Clock.monotonic()
-  game.check(solution)
-
-  won = solution.region(:hero).size
-  (solving, checking) = (solved - began, Clock.monotonic() - solved)
-  Console.print(
-    "{name}: solved in {solving.ms()} ms, checked in {checking.ms()} ms, hero wins {won}"
-  )
-  won
+fn solve_and_check(name: Str, game: Game<Int>) -> Solution<Int> {
+  solution = timed("{name}, solving", () => game.solve())
+  timed("{name}, checking", () => game.check(solution))
+  solution
 }
 
 fn expect_wins(name: Str, game: Game<Int>, expected: Size) {
-  if timed_solve(name, game) != expected { panic("the hero should win {expected} states") }
+  won = solve_and_check(name, game).region(:hero)
+  if won.size != expected { panic("the hero should win {expected} states") }
 }
 
 // Expects the hero's strategy to be beaten by just this play.
@@ -40,9 +25,7 @@ fn expect_beaten(
   play: [Int],
   ending: Ending,
 ) {
-  began = Clock.monotonic()
-  game.check_strategy(:hero, region, strategy) catch :beaten(defeat) {
-    Console.print("{name}: beaten in {(Clock.monotonic() - began).ms()} ms")
+  timed(name, () => game.check_strategy(:hero, region, strategy)) catch :beaten(defeat) {
     if defeat != (Defeat { loser: :hero, play, ending }) { panic("that's the wrong defeat") }
     return
   }
@@ -86,17 +69,16 @@ fn ladder() {
   expect_wins("ladder, parity", arena.parity(state => state), size)
 }
 
-fn tangle() {
+fn random_game() {
   var rng = random.new(1)
-  began = Clock.monotonic()
-  arena =
+  arena = timed("random, indexing", () => {
     Arena<Int>.new(numbers(million), alternate, _ => List.filled_by(3, _ => rng.below(million)))
-  Console.print("random, indexing: {(Clock.monotonic() - began).ms()} ms")
+  })
 
-  _ = timed_solve("random, reachability", arena.reachability(state => state % 10 == 0))
-  _ = timed_solve("random, safety", arena.safety(state => state % 50 != 0))
-  _ = timed_solve("random, 8 priorities", arena.parity(_ => rng.below(8)))
-  _ = timed_solve("random, a million priorities", arena.parity(state => state))
+  _ = solve_and_check("random, reachability", arena.reachability(state => state % 10 == 0))
+  _ = solve_and_check("random, safety", arena.safety(state => state % 50 != 0))
+  _ = solve_and_check("random, 8 priorities", arena.parity(_ => rng.below(8)))
+  _ = solve_and_check("random, a million priorities", arena.parity(state => state))
 }
 
 // The hero walks down a line of states, and the strategy goes wrong only at its far end.
@@ -148,13 +130,11 @@ fn asked_along_a_line() {
   game = arena.reachability(state => state == last)
   for start in [999_997, 0] {
     var asked = List<Int>()
-    began = Clock.monotonic()
-    game.check_strategy(:hero, [start], state => {
+    timed("line, asking from {start}", () => game.check_strategy(:hero, [start], state => {
       asked.push(state)
       moves[state][0]
-    })
+    }))
 
-    Console.print("line, from {start}: {asked.size} asked in {(Clock.monotonic() - began).ms()} ms")
     if asked.sorted() != numbers(million)[start..last] { panic("each turn should be asked once") }
   }
 }
@@ -164,7 +144,7 @@ fn main() {
   hub()
   ring()
   ladder()
-  tangle()
+  random_game()
   beaten_at_the_end()
   beaten_from_the_last()
   asked_along_a_line()

@@ -3,42 +3,37 @@
 
 import games { Arena, Claim, DrawEnding, DrawGame, DrawSolution, GameResult, Player }
 import random
+import ./helpers { alternate, million, numbers, timed }
 
-const million = 1_000_000
 const last = million - 1
 
-fn numbers() -> List<Int> { List.filled_by(million, n => n) }
-
 fn arena_of(moves: fn(Int) -> List<Int>) -> Arena<Int> {
-  Arena<Int>.new(numbers(), state => if state % 2 == 0 { :hero } else { :rival }, moves)
+  Arena<Int>.new(numbers(million), alternate, moves)
 }
 
 // The checker has to accept the solution, and each claim that its moves should keep.
-fn timed_solve(name: Str, game: DrawGame<Int>) -> DrawSolution<Int> {
-  began = Clock.monotonic()
-  solution = game.solve()
-  solved = Clock.monotonic()
-  game.check(solution)
-  checked = Clock.monotonic()
-  for player in Player.all {
-    game.check_strategy(player, :wins, solution.region(player), at => solution.best_move(at))
-    game.check_strategy(player, :never_loses, solution.draws(), at => solution.best_move(at))
-  }
+fn solve_and_check_claims(name: Str, game: DrawGame<Int>) -> DrawSolution<Int> {
+  solution = timed("{name}, solving", () => game.solve())
+  timed("{name}, checking", () => game.check(solution))
+  timed("{name}, checking four claims", () => {
+    for player in Player.all {
+      game.check_strategy(player, :wins, solution.region(player), at => solution.best_move(at))
+      game.check_strategy(player, :never_loses, solution.draws(), at => solution.best_move(at))
+    }
+  })
 
-  (solving, checking, claims) = (solved - began, checked - solved, Clock.monotonic() - checked)
-  Console.print(
-    "{name}: solve {solving.ms()} ms, check {checking.ms()} ms, four claims {claims.ms()} ms"
-  )
   solution
 }
 
 fn line_and_ring() {
   line = arena_of(state => if state == last { [] } else { [state + 1] }).with_draws(_ => none)
-  line_solution = timed_solve("line", line)
+  line_solution = solve_and_check_claims("line", line)
   if line_solution.outcome(0) != :win(:hero, 999_999) { panic("the hero wins at the far end") }
 
   ring = arena_of(state => if state == last { [0] } else { [state + 1] }).with_draws(_ => none)
-  if timed_solve("ring", ring).draws() != numbers() { panic("every state is a draw") }
+  if solve_and_check_claims("ring", ring).draws() != numbers(million) {
+    panic("every state is a draw")
+  }
 
   expect_broken(line, :rival, :never_loses, :lost, million)
   expect_broken(ring, :hero, :wins, :loops_from(0), million + 1)
@@ -64,20 +59,20 @@ fn expect_broken(
 
 // The rival's last state has a move to every other, and loses them one at a time.
 fn hub() {
-  arena = arena_of(state => if state == last { numbers()[..last] } else { [max(state - 1, 0)] })
+  arena = arena_of(state => if state == last { numbers(last) } else { [max(state - 1, 0)] })
   game = arena.with_draws(state => if state == 0 { :won_by(:hero) } else { none })
-  if timed_solve("hub", game).best_move(last) != last - 1 { panic("the loser delays") }
+  if solve_and_check_claims("hub", game).best_move(last) != last - 1 { panic("the loser delays") }
 }
 
-fn tangle() {
+fn random_game() {
   var rng = random.new(1)
   results: List<GameResult> = [:won_by(:hero), :won_by(:rival), :drawn]
   arena = arena_of(_ => List.filled_by(3, _ => rng.below(million)))
-  _ = timed_solve("random", arena.with_draws(_ => copy results.get(rng.below(20))))
+  _ = solve_and_check_claims("random", arena.with_draws(_ => copy results.get(rng.below(20))))
 }
 
 fn main() {
   line_and_ring()
   hub()
-  tangle()
+  random_game()
 }

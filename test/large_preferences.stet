@@ -3,33 +3,29 @@
 
 import games { Arena, Game, Player }
 import random
-
-const million = 1_000_000
-
-fn numbers(count: Size) -> List<Int> { List.filled_by(count, n => n) }
+import ./helpers { million, numbers, timed }
 
 // Returns how many winning moves aren't the preferred one, though that stays with the same winner.
-fn timed_solve(name: Str, game: Game<Int>, preference: fn(Int) -> Int?) -> Size {
-  began = Clock.monotonic()
-  solution = game.solve_preferring(preference)
-  taken = Clock.monotonic() - began
-
+fn count_passed_over(name: Str, game: Game<Int>, preference: fn(Int) -> Int?) -> Size {
+  solution = timed("{name}, solving", () => game.solve_preferring(preference))
   game.check(solution)
   if solution.region(:hero) != game.solve().region(:hero) { panic("no winner should change") }
 
   passed_over = numbers(million).count(state => {
     solution.winning_move(state) is some(to)
-      and preference(state) is some(wish)
-      and to != wish
-      and solution.winner(wish) == solution.winner(state)
+      and preference(state) is some(preferred)
+      and to != preferred
+      and solution.winner(preferred) == solution.winner(state)
   })
 
-  Console.print("{name}: solved in {taken.ms()} ms, passing over {passed_over}")
+  Console.print("{name}: passed over {passed_over}")
   passed_over
 }
 
 fn expect_passed_over(name: Str, game: Game<Int>, expected: Size, preference: fn(Int) -> Int?) {
-  if timed_solve(name, game, preference) != expected { panic("it should pass over {expected}") }
+  if count_passed_over(name, game, preference) != expected {
+    panic("it should pass over {expected}")
+  }
 }
 
 // The hero can move from any state to the target, 0, or to the state that they prefer.
@@ -85,7 +81,7 @@ fn grid() {
   })
 }
 
-fn tangle() {
+fn random_game() {
   var rng = random.new(1)
   moves = List.filled_by(million, _ => List.filled_by(3, _ => rng.below(million)))
   owners = List.filled_by(million, _ => Player.all[rng.below(2)])
@@ -95,7 +91,7 @@ fn tangle() {
     ("random, safety", arena.safety(state => state % 50 != 0)),
     ("random, 8 priorities", arena.parity(_ => rng.below(8))),
   ] {
-    _ = timed_solve(name, game, state => moves[state][2])
+    _ = count_passed_over(name, game, state => moves[state][2])
   }
 }
 
@@ -103,5 +99,5 @@ fn main() {
   loops()
   hub()
   grid()
-  tangle()
+  random_game()
 }

@@ -109,11 +109,11 @@ fn main() {
 
 
 # Returns an ordered type and a value of it, and adds the records that it needs to `records`.
-def draw_state(rng, depth, leaves, records):
+def random_state(rng, depth, leaves, records):
     if depth == 0:
         return rng.choice(leaves)
 
-    kind, value = draw_state(rng, depth - 1, leaves, records)
+    kind, value = random_state(rng, depth - 1, leaves, records)
     shape = rng.choice(["list", "array", "tuple", "record", "tree"])
     if shape == "list":
         return f"List<{kind}>", f"[{value}]"
@@ -123,7 +123,7 @@ def draw_state(rng, depth, leaves, records):
     if shape == "tree":
         other, other_value = f"List<Record{len(records)}>", "[]"
     else:
-        other, other_value = draw_state(rng, depth - 1, leaves, records)
+        other, other_value = random_state(rng, depth - 1, leaves, records)
     if shape == "tuple":
         return f"({kind}, {other})", f"({value}, {other_value})"
 
@@ -140,7 +140,7 @@ def no_release_needs_a_proof_about_its_states():
     records, calls = [], []
     for depth in [1, 2, 3]:
         for call, leaves in [("explore", keys), ("make_every_call", keys + [("F64", "0.5")] * 3)]:
-            kind, value = draw_state(rng, depth, leaves, records)
+            kind, value = random_state(rng, depth, leaves, records)
             calls.append(f'  {call}<{kind}>({value}) catch _ {{ panic("nothing is refused") }}')
 
     printed, report = release("""

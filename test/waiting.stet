@@ -3,19 +3,12 @@
 
 import games { Arena, Game, Player, Solution }
 import random
+import ./helpers { numbers, timed }
 
 const time_limit = 5s
 
-fn numbers(count: Size) -> List<Int> { List.filled_by(count, n => n) }
-
-fn timed(name: Str, game: Game<Int>, preference: fn(Int) -> Int?) -> Solution<Int> {
-  began = Clock.monotonic()
-  solution = game.solve_preferring(preference)
-  taken = Clock.monotonic() - began
-
-  Console.print("{name}: solved in {taken.ms()} ms")
-  if taken > time_limit { panic("it should take a few seconds at most") }
-
+fn solve_in_time(name: Str, game: Game<Int>, preference: fn(Int) -> Int?) -> Solution<Int> {
+  solution = timed(name, () => game.solve_preferring(preference), limit: time_limit)
   game.check(solution)
   solution
 }
@@ -40,13 +33,13 @@ fn expect_answer(solution: Solution<Int>, size: Size, winner: Player, move: fn(I
 
 fn all_prefer_to_stay(size: Size, owner: Player) {
   game = ring(size, owner).parity(state => ring_priority(state) + Int(owner == :rival))
-  solution = timed("the {owner}'s ring of {size}", game, state => state)
+  solution = solve_in_time("the {owner}'s ring of {size}", game, state => state)
   expect_answer(solution, size, owner, state => (state + 1) % size)
 }
 
 fn one_prefers_to_stay(size: Size) {
   game = ring(size, :hero).parity(ring_priority)
-  solution = timed("one preference", game, state => if state == 1 { 1 } else { none })
+  solution = solve_in_time("one preference", game, state => if state == 1 { 1 } else { none })
   expect_answer(solution, size, :hero, state => (state + 1) % size)
 }
 
@@ -57,18 +50,19 @@ fn the_last_is_a_trap(size: Size) {
     state => if state == size - 1 { [state] } else { ring_moves(size, state) },
   )
 
-  expect_answer(timed("a trap", arena.parity(ring_priority), _ => none), size, :rival, _ => none)
+  solution = solve_in_time("a trap", arena.parity(ring_priority), _ => none)
+  expect_answer(solution, size, :rival, _ => none)
 }
 
 fn one_may_stay(size: Size) {
   game = ring(size, :hero).parity(state => if state == 5 { 2 } else { ring_priority(state) })
-  solution = timed("one may stay", game, state => state)
+  solution = solve_in_time("one may stay", game, state => state)
   expect_answer(solution, size, :hero, state => if state == 5 { 5 } else { (state + 1) % size })
 }
 
-// Draws a game whose states are in a line, in any order. Each moves a little way on, and may stay
+// A random game whose states are in a line, in any order. Each moves a little way on, and may stay
 // put, though that never helps its owner. The last is a trap, or goes back to the first.
-fn drawn_game(edit rng: random.Rng, size: Size) -> Game<Int> {
+fn random_line(edit rng: random.Rng, size: Size) -> Game<Int> {
   var line = numbers(size)
   rng.shuffle(edit line)
 
@@ -97,10 +91,10 @@ fn drawn_game(edit rng: random.Rng, size: Size) -> Game<Int> {
 fn any_may_stay(size: Size) {
   var rng = random.new(1)
   for round in 0..12 {
-    game = drawn_game(edit rng, size)
-    _ = timed("game {round}", game, _ => none)
-    _ = timed("game {round}, all staying", game, state => state)
-    _ = timed("game {round}, a few staying", game, state => if state < 3 { state } else { none })
+    game = random_line(edit rng, size)
+    _ = solve_in_time("game {round}", game, _ => none)
+    _ = solve_in_time("game {round}, all staying", game, state => state)
+    _ = solve_in_time("game {round}, a few staying", game, at => if at < 3 { at } else { none })
   }
 }
 

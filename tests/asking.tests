@@ -1,35 +1,27 @@
 // Where `check_strategy` asks a strategy for its move, in one small arena.
 
 import games { Arena, Defeat, Ending, Game, Player, Rejection }
+import ./helpers { Verdict, arena_of, verdict_of }
 
 const moves: List<List<Int>> = [[1, 2], [], [3], [0]]
 
-fn arena() -> Arena<Int> {
-  Arena<Int>.new(
-    [0, 1, 2, 3],
-    state => if state == 2 { :rival } else { :hero },
-    state => moves[state],
-  )
-}
+fn arena() -> Arena<Int> { arena_of(moves, [2]) }
 
 fn reach_1() -> Game<Int> { arena().reachability(state => state == 1) }
 
 // It panics at a dead end.
 fn first_move(state: Int) -> Int? { moves[state][0] }
 
-// A check's verdict, and the states that it asked about, in increasing order.
-data Outcome { asked: List<Int>, rejection: Rejection<Int>? = none }
-
-fn outcome(game: Game<Int>, player: Player, region: [Int], strategy: fn(Int) -> Int?) -> Outcome {
-  var asked = List<Int>()
-  game.check_strategy(player, region, state => {
+fn verdict(
+  game: Game<Int>,
+  player: Player,
+  region: [Int],
+  strategy: fn(Int) -> Int?,
+) -> Verdict<Rejection<Int>> {
+  verdict_of((edit asked) => game.check_strategy(player, region, state => {
     asked.push(state)
     strategy(state)
-  }) catch rejection {
-    return Outcome { asked: asked.sorted(), rejection }
-  }
-
-  Outcome { asked: asked.sorted() }
+  }))
 }
 
 fn beaten(play: List<Int>, ending: Ending) -> Rejection<Int> {
@@ -37,36 +29,36 @@ fn beaten(play: List<Int>, ending: Ending) -> Rejection<Int> {
 }
 
 test "a strategy isn't asked at a target, or where play never gets to" {
-  expect outcome(reach_1(), :hero, [0], first_move) == Outcome { asked: [0] }
+  expect verdict(reach_1(), :hero, [0], first_move) == Verdict { asked: [0] }
 }
 
 test "a state is asked about once, however it's reached and however often it's listed" {
-  expect outcome(reach_1(), :hero, [2, 0, 2], first_move) == Outcome { asked: [0, 3] }
+  expect verdict(reach_1(), :hero, [2, 0, 2], first_move) == Verdict { asked: [0, 3] }
 }
 
 test "nothing is asked for an empty region, or one with an unknown state" {
-  expect outcome(reach_1(), :hero, [], first_move) == Outcome { asked: [] }
-  expect outcome(reach_1(), :hero, [0, 9], first_move)
-    == Outcome { asked: [], rejection: :unknown_state(9) }
+  expect verdict(reach_1(), :hero, [], first_move) == Verdict { asked: [] }
+  expect verdict(reach_1(), :hero, [0, 9], first_move)
+    == Verdict { asked: [], rejection: :unknown_state(9) }
 }
 
 test "a play goes no further than a missing or illegal move" {
   answer = each<Int?>(3, 9, none)
-  expect outcome(reach_1(), :hero, [0], _ => answer)
-    == Outcome { asked: [0], rejection: beaten([0], :no_legal_move) }
+  expect verdict(reach_1(), :hero, [0], _ => answer)
+    == Verdict { asked: [0], rejection: beaten([0], :no_legal_move) }
 }
 
 test "a strategy isn't asked at a dead end" {
-  expect outcome(arena().safety(_ => true), :hero, [0], first_move)
-    == Outcome { asked: [0], rejection: beaten([0, 1], :lost) }
+  expect verdict(arena().safety(_ => true), :hero, [0], first_move)
+    == Verdict { asked: [0], rejection: beaten([0, 1], :lost) }
 }
 
 test "a strategy isn't asked at an unsafe state, even one with a move" {
-  expect outcome(arena().safety(state => state != 3), :hero, [0], _ => 2)
-    == Outcome { asked: [0], rejection: beaten([0, 2, 3], :lost) }
+  expect verdict(arena().safety(state => state != 3), :hero, [0], _ => 2)
+    == Verdict { asked: [0], rejection: beaten([0, 2, 3], :lost) }
 }
 
 test "the rival's strategy is asked only about the rival's states" {
   game = arena().parity(state => Int(state == 2))
-  expect outcome(game, :rival, [0, 2], first_move) == Outcome { asked: [2] }
+  expect verdict(game, :rival, [0, 2], first_move) == Verdict { asked: [2] }
 }

@@ -1,6 +1,7 @@
 import games { Arena, Defeat, Player }
 import random
-import ./model { Choices, Goal, Model, State }
+import ./helpers { Choices, random_move }
+import ./model { Goal, Model }
 
 test "the checker accepts every solution, in random games" {
   goal = each(Goal.all)
@@ -18,13 +19,13 @@ test "the checker rejects just the strategies that can be beaten, and shows how"
     model = Model.random(edit rng, goal, 1 + round % 10)
     player = Player.all[rng.below(2)]
     region = List.filled_by(1 + rng.below(2), _ => rng.below(model.states.size))
-    strategy = model.states.map(state => random_move(edit rng, state, model.states.size))
+    strategy = model.states.map(state => random_move(edit rng, state.moves, model.states.size))
 
     defeat = defeat_of(model, player, region, strategy)
     expect (defeat is none) == region.all(start => model.always_wins(player, strategy, start))
     if defeat is some(found) {
       expect found.loser == player and region.has(found.play[0])
-      expect_real(found, model, strategy)
+      expect_beats(found, model, strategy)
       rejected += 1
     } else {
       accepted += 1
@@ -41,7 +42,7 @@ test "a strategy is asked only where it has to move, and at most once, in random
     model = Model.random(edit rng, goal, 1 + round % 10)
     player = Player.all[rng.below(2)]
     region = List.filled_by(rng.below(4), _ => rng.below(model.states.size))
-    strategy = model.states.map(state => random_move(edit rng, state, model.states.size))
+    strategy = model.states.map(state => random_move(edit rng, state.moves, model.states.size))
 
     var asked = List<Int>(), is_beaten = false
     model.game().check_strategy(player, region, state => {
@@ -99,7 +100,7 @@ test "a solution is accepted for a changed game just if it still wins everywhere
 
     model.game().check(solution) catch :beaten(defeat) {
       expect not still_wins and solution.winner(defeat.play[0]) == defeat.loser
-      expect_real(defeat, model, strategy)
+      expect_beats(defeat, model, strategy)
       rejected += 1
       continue
     }
@@ -111,15 +112,6 @@ test "a solution is accepted for a changed game just if it still wins everywhere
   expect accepted > 300 and rejected > 300
 }
 
-// It's usually legal, but may be missing, illegal or to a state that doesn't exist.
-fn random_move(edit rng: random.Rng, state: State, state_count: Size) -> Int? {
-  match rng.below(20) {
-    0 => none
-    1 => rng.below(state_count + 1)
-    else => copy rng.choice(state.moves)
-  }
-}
-
 fn defeat_of(model: Model, player: Player, region: [Int], strategy: Choices) -> Defeat<Int>? {
   model.game().check_strategy(player, region, state => strategy[state]) catch :beaten(defeat) {
     return defeat
@@ -129,23 +121,15 @@ fn defeat_of(model: Model, player: Player, region: [Int], strategy: Choices) -> 
 }
 
 // Replays a defeat on the model.
-fn expect_real(defeat: Defeat<Int>, model: Model, strategy: Choices) {
+fn expect_beats(defeat: Defeat<Int>, model: Model, strategy: Choices) {
   Defeat { loser, play, ending } = defeat
-  for step in 1..play.size {
-    (from, to) = (play[step - 1], play[step])
-    expect model.ending(from) is none and model.states[from].moves.has(to)
-    expect model.states[from].owner != loser or strategy[from] == to
-  }
+  helpers.expect_followed(play, model, loser, strategy)
 
-  last = play[play.size - 1]
   match ending {
-    :lost => expect model.ending(last) == loser.opponent()
-    :no_legal_move => {
-      expect model.ending(last) is none and model.states[last].owner == loser
-      expect model.states[last].moves.all(move => strategy[last] != move)
-    }
+    :lost => expect model.ending(play[play.size - 1]) == loser.opponent()
+    :no_legal_move => helpers.expect_no_legal_move(play, model, loser, strategy)
     :loops_from(at) => {
-      expect at < play.size - 1 and play[at] == last
+      helpers.expect_loop(play, at)
       expect model.loop_winner(play[at..]) == loser.opponent()
     }
   }

@@ -49,15 +49,15 @@ fn error_of(game: DrawGame<Int>, solved: DrawGame<Int>) -> SolutionError<Int>? {
   none
 }
 
-// Its states are the bits that are set.
-fn drawn_game(bits: Int) -> DrawGame<Int> {
+// A game whose states are the bits that are set, and are all draws.
+fn all_draws(bits: Int) -> DrawGame<Int> {
   states = [1, 2, 4, 8].filter(bit => bits & bit != 0)
   Arena<Int>.new(states, _ => :hero, _ => []).with_draws(_ => :drawn)
 }
 
 test "a solution for other states is rejected, for one that's missing or extra" {
   (wanted, found) = (each(0..16), each(0..16))
-  match error_of(drawn_game(wanted), drawn_game(found)) {
+  match error_of(all_draws(wanted), all_draws(found)) {
     none => expect wanted == found
     some(:missing_state(bit)) => expect wanted & bit != 0 and found & bit == 0
     some(:extra_state(bit)) => expect wanted & bit == 0 and found & bit != 0

@@ -3,15 +3,12 @@
 import games { Claim, ClaimRejection, Counterexample, DrawEnding, Player }
 import random
 import ./draw_model { DrawModel }
-import ./model { Choices }
+import ./helpers { Choices, Verdict, random_move, verdict_of }
 
 const sample: DrawModel = DrawModel.sample()
 
 // It panics at a dead end.
 fn first_move(state: Int) -> Int? { sample.states[state].moves[0] }
-
-// A check's verdict, and the states that it asked about, in increasing order.
-data Verdict { asked: List<Int>, rejection: ClaimRejection<Int>? = none }
 
 fn verdict(
   model: DrawModel,
@@ -19,17 +16,12 @@ fn verdict(
   claimed: Claim,
   region: [Int],
   strategy: fn(Int) -> Int?,
-) -> Verdict {
-  var asked = List<Int>()
+) -> Verdict<ClaimRejection<Int>> {
   game = model.game()
-  game.check_strategy(player, claimed, region, state => {
+  verdict_of((edit asked) => game.check_strategy(player, claimed, region, state => {
     asked.push(state)
     strategy(state)
-  }) catch rejection {
-    return Verdict { asked: asked.sorted(), rejection }
-  }
-
-  Verdict { asked: asked.sorted() }
+  }))
 }
 
 fn broken(player: Player, play: List<Int>, ending: DrawEnding) -> ClaimRejection<Int> {
@@ -86,13 +78,7 @@ test "a claim is accepted just if no play breaks it, in random games" {
     model = DrawModel.random(edit rng, 1 + round % 10)
     player = Player.all[rng.below(2)]
     region = List.filled_by(1 + rng.below(2), _ => rng.below(model.states.size))
-
-    // A move is usually legal, but may be missing, illegal or to a state that doesn't exist.
-    strategy: Choices = model.states.map(state => match rng.below(20) {
-      0 => none
-      1 => rng.below(model.states.size + 1)
-      else => copy rng.choice(state.moves)
-    })
+    strategy = model.states.map(state => random_move(edit rng, state.moves, model.states.size))
 
     plays = region.flat_map(start => model.plays_after([start], player, strategy))
     breaking = plays.filter(play => model.breaks(play, player, claimed))
@@ -106,7 +92,7 @@ test "a claim is accepted just if no play breaks it, in random games" {
     expect asked == turns and (rejection is none) == breaking.is_empty()
     if rejection is some(:broken(found)) {
       expect found.player == player and region.has(found.play[0])
-      expect_real(found, model, claimed, strategy)
+      expect_breaks(found, model, claimed, strategy)
       rejected += 1
     } else {
       expect rejection is none
@@ -118,22 +104,18 @@ test "a claim is accepted just if no play breaks it, in random games" {
 }
 
 // Replays a counterexample on the model.
-fn expect_real(found: Counterexample<Int>, model: DrawModel, claimed: Claim, strategy: Choices) {
+fn expect_breaks(found: Counterexample<Int>, model: DrawModel, claimed: Claim, strategy: Choices) {
   Counterexample { player, play, ending } = found
-  for step in 1..play.size {
-    (from, to) = (play[step - 1], play[step])
-    expect model.ending(from) is none and model.states[from].moves.has(to)
-    expect model.states[from].owner != player or strategy[from] == to
-  }
+  helpers.expect_followed(play, model, player, strategy)
 
   last = play[play.size - 1]
   match ending {
     :lost => expect model.ending(last) == :won_by(player.opponent())
-    :no_legal_move => {
-      expect model.ending(last) is none and model.states[last].owner == player
-      expect model.states[last].moves.all(move => strategy[last] != move)
-    }
+    :no_legal_move => helpers.expect_no_legal_move(play, model, player, strategy)
     :drawn => expect claimed == :wins and model.ending(last) == :drawn
-    :loops_from(at) => expect claimed == :wins and at < play.size - 1 and play[at] == last
+    :loops_from(at) => {
+      helpers.expect_loop(play, at)
+      expect claimed == :wins
+    }
   }
 }

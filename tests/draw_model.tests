@@ -3,7 +3,8 @@
 
 import games { Arena, Claim, DrawGame, GameResult, Outcome, Player }
 import random
-import ./model { Choices, other }
+import ./helpers { Choices, Rules }
+import ./model { other }
 
 pub data State { owner: Player, moves: List<Int>, given: GameResult? = none }
 
@@ -59,6 +60,14 @@ pub fn DrawModel.ending(self, state: Int) -> GameResult? {
   State { owner, moves, given } = @states[state]
   if given is not none { return given }
   if moves.is_empty() { :won_by(other(owner)) } else { none }
+}
+
+pub DrawModel is Rules {
+  fn owner(self, state: Int) -> Player { @states[state].owner }
+
+  fn playable_moves(self, state: Int) -> List<Int> {
+    if @ending(state) is none { @states[state].moves } else { [] }
+  }
 }
 
 // Each round looks one move further ahead. A forced win never has to pass a state twice.

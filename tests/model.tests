@@ -3,6 +3,7 @@
 
 import games { Arena, Game, Player }
 import random
+import ./helpers { Choices, Rules }
 
 pub type Goal = reachability | safety | parity
 
@@ -10,9 +11,6 @@ pub type Goal = reachability | safety | parity
 pub data State { owner: Player, label: Int, moves: List<Int> }
 
 pub data Model { goal: Goal, states: List<State> }
-
-// A move for each state, if there is one.
-pub type Choices = List<Int?>
 
 // Returns a game that may have dead ends, self-loops and repeated moves.
 pub fn Model.random(edit rng: random.Rng, goal: Goal, size: Size) -> Model {
@@ -47,6 +45,14 @@ pub fn Model.ending(self, state: Int) -> Player? {
   if @goal == :reachability and label == 0 { return :hero }
   if @goal == :safety and label == 0 { return :rival }
   if moves.is_empty() { other(owner) } else { none }
+}
+
+pub Model is Rules {
+  fn owner(self, state: Int) -> Player { @states[state].owner }
+
+  fn playable_moves(self, state: Int) -> List<Int> {
+    if @ending(state) is none { @states[state].moves } else { [] }
+  }
 }
 
 // Who wins if these states are repeated forever.

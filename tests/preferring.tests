@@ -1,14 +1,7 @@
 // Solving with a preference, in small games whose answers are worked out by hand.
 
 import games { Arena, Game, Player, Solution }
-
-fn arena_of(moves: [List<Int>], rivals: [Int]) -> Arena<Int> {
-  Arena<Int>.new(
-    List.filled_by(moves.size, state => state),
-    state => if rivals.has(state) { :rival } else { :hero },
-    state => moves[state],
-  )
-}
+import ./helpers { arena_of, moves_of }
 
 // The only target is 0.
 fn reach_0(moves: [List<Int>], rivals: [Int]) -> Game<Int> {
@@ -25,12 +18,6 @@ fn preferring(game: Game<Int>, wishes: [(Int, Int)]) -> Solution<Int> {
   game.check(solution)
   expect Player.all.all(player => solution.region(player) == game.solve().region(player))
   solution
-}
-
-// Every move that a solution makes, in order.
-fn moves_of(solution: Solution<Int>) -> List<(Int, Int)> {
-  states = (solution.region(:hero) + solution.region(:rival)).sorted()
-  states.filter_map(state => (state, try solution.winning_move(state)))
 }
 
 test "both players make their preferred moves" {

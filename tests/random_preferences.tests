@@ -2,13 +2,14 @@
 
 import games { Player, Solution }
 import random
-import ./model { Choices, Goal, Model, State }
+import ./helpers { Choices }
+import ./model { Goal, Model, State }
 
 // A game, and a preference for each state.
-pub data Wishful { model: Model, preferred: Choices }
+data Wishful { model: Model, preferred: Choices }
 
 // Most preferences are legal moves. The rest are missing, or go anywhere, even to no state.
-pub fn Wishful.random(edit rng: random.Rng, goal: Goal, size: Size) -> Wishful {
+fn Wishful.random(edit rng: random.Rng, goal: Goal, size: Size) -> Wishful {
   model = Model.random(edit rng, goal, size)
   preferred = model.states.map(state => match rng.below(6) {
     0 => none

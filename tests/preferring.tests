@@ -82,6 +82,18 @@ test "one preference of a loop is passed over, and none that leads to the loop" 
   expect made.has((1, 2)) and made.count(move => move.1 == 0) == 1
 }
 
+test "which preference of a loop is passed over doesn't depend on how the states are listed" {
+  moves: List<List<Int>> = [[], [0, 2], [0, 3], [0, 1]]
+  listings: List<List<Int>> = [[0, 1, 2, 3], [3, 1, 2, 0, 3]]
+  made = listings.map(listed => {
+    game = Arena<Int>.new(listed, _ => :hero, state => moves[state]).reachability(at => at == 0)
+    moves_of(preferring(game, [(1, 2), (2, 3), (3, 1)]))
+  })
+
+  expect made[0] == made[1]
+  expect made[0] is [(1, 0), (2, 3), (3, 1)] | [(1, 2), (2, 0), (3, 1)] | [(1, 2), (2, 3), (3, 0)]
+}
+
 test "a preference is passed over if the opponent could close a loop with it" {
   game = reach_0([[], [0, 2], [0, 1], [0, 2]], [2])
   expect moves_of(preferring(game, [(1, 2), (3, 2)])) == [(1, 0), (3, 2)]
@@ -97,6 +109,20 @@ test "a preferred loop is kept if its owner wins it, even beside one that they l
   arena = arena_of([[1, 2], [0, 1], [0, 3], [0, 2]], [0])
   game = arena.parity(state => [4, 1, 1, 2][state])
   expect moves_of(preferring(game, [(1, 1), (2, 3), (3, 2)])) == [(1, 0), (2, 3), (3, 2)]
+}
+
+test "a wait of two moves is passed over, and if it can't be left the game is lost" {
+  (preferred, priorities) = ([(1, 2), (4, 5)], [2, 1, 1, 2, 1, 1])
+  ring = arena_of([[1], [2, 3], [1], [4], [5, 0], [4]], []).parity(state => priorities[state])
+  for solution in [ring.solve(), preferring(ring, preferred)] {
+    expect solution.region(:hero) == [0, 1, 2, 3, 4, 5]
+    expect moves_of(solution) == [(0, 1), (1, 3), (2, 1), (3, 4), (4, 0), (5, 4)]
+  }
+
+  line = arena_of([[1], [2, 3], [1], [4], [5], [4]], []).parity(state => priorities[state])
+  for solution in [line.solve(), preferring(line, preferred)] {
+    expect solution.region(:rival) == [0, 1, 2, 3, 4, 5] and moves_of(solution).is_empty()
+  }
 }
 
 test "a preference is kept if its loop has to be broken elsewhere anyway" {

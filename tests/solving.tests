@@ -1,5 +1,6 @@
 import games { Arena, Player }
 import random
+import ./helpers { moves_of }
 import ./model { Goal, Model, State }
 
 // Both players can't win from one state, so this also shows that the winners are right.
@@ -118,4 +119,13 @@ test "the order in which states are listed changes no winner and no move" {
       expect shuffled.winning_move(state) == plain.winning_move(state)
     }
   }
+}
+
+test "exploring goes on past a target, and what lies beyond it is solved too" {
+  arena = Arena<Int>.explore([3], _ => :hero, state => if state == 0 { [] } else { [state - 1] })
+  expect arena.states() == [0, 1, 2, 3]
+
+  solution = arena.reachability(state => state == 2).solve()
+  expect solution.region(:hero) == [2, 3] and solution.region(:rival) == [0, 1]
+  expect moves_of(solution) == [(3, 2)]
 }

@@ -3,10 +3,13 @@
 // A token sits on a state, whose owner chooses the next move. A player who has to move and can't
 // loses, unless the goal has already ended the play at that state. The calls for games that can be
 // drawn are in src/draws.stet.
+//
+// Each call turns the user's states into numbers (src/numbering.stet), and has a module of src/ do
+// the work. Before you change one, read "Keeping importers' releases working" in AGENTS.md.
 
 pub module
 
-part src/draws, src/meaning, src/proofs/draws, src/proofs/games
+part src/draws, src/meaning, src/numbering, src/proofs/draws, src/proofs/games
 
 import graph { Graph }
 import ./src/asking
@@ -22,16 +25,6 @@ import ./src/solver
 
 // Either `:hero`, who has the goal, or `:rival`, who wins by denying it.
 pub type Player = numbered.Player
-
-// The states are kept in order, and a state's position is its number.
-//
-// Generic types here have a `where` and never a claim, and generic code has no `proved require`. An
-// importer would have to prove those for their type of state, whose order may be beyond the prover.
-type States<S: Ordered + Copy + Owned> = List<S> where are_neighbors_in_order(it)
-
-fn are_neighbors_in_order<S: Ordered>(states: [S]) -> Bool {
-  every at, state in states { state == state and (at == 0 or states[at - 1] < state) }
-}
 
 // The states, who owns each, and the moves between them.
 pub type Arena<S: Ordered + Copy + Owned> {
@@ -378,10 +371,6 @@ pub type Solution<S: Ordered + Copy + Owned> {
   numbered: numbered.Solution,
 } where states.size == numbered.winners.size, are_states(numbered.choices, states.size)
 
-fn are_states(choices: [u32?], count: Size) -> Bool {
-  choices.all(choice => if choice is some(state) { state < count } else { true })
-}
-
 // Who can force a win from a state. It's none only if the state isn't in the arena.
 pub fn Solution.winner(self, state: S) -> Player? {
   claim result == @winner_of(state)
@@ -418,26 +407,4 @@ pub fn Solution.winning_move(self, state: S) -> S? {
   claim never panics
 
   @states[try @numbered.choices[try number_of(@states, state)]]
-}
-
-fn distinct_in_order<S: Ordered + Copy + Owned>(states: [S]) -> List<S> {
-  require every state in states { state == state }
-  claim is_increasing(result) and has_all(result, states) and has_all(states, result)
-
-  // So the test that `States` makes never fails.
-  claim are_neighbors_in_order(result)
-
-  prove is_strict_weak_order(states, (a, b) => a < b)
-  var ordered = states.sorted()
-  ordered.dedup()
-  prove ordered.sorted((a, b) => a < b)
-  ordered
-}
-
-fn number_of<S: Ordered>(ordered: [S], state: S) -> Size? {
-  claim if result is some(number) { number < ordered.size and ordered[number] == state }
-  claim if is_increasing(ordered) { result == ordered.find(state) }
-
-  at = ordered.partition_point(other => other < state)
-  if at < ordered.size and ordered[at] == state { at } else { none }
 }

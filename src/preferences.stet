@@ -3,8 +3,7 @@
 // A move to a state that the player wins needn't be a winning move, since such moves can close a
 // loop that the player loses. So wishes are tried by solving a game that has no other moves there.
 //
-// The claims here begin with `if is_valid`, in place of a `proved require`. Generic code calls this
-// module, and an importer would have to prove such a line for their own type of state.
+// Generic code calls this module, so it has no `proved require` (see AGENTS.md).
 
 part proofs/preferences
 

@@ -1,6 +1,6 @@
 #!/usr/bin/env python3
-# Releases programs that add the package as README.md says, each from a new project. An importer's
-# release proves some of the package's claims again, so the package's own proofs can't show this.
+# Releases programs that add the package as README.md says, each from a new project. If one fails,
+# see "Keeping importers' releases working" in AGENTS.md.
 
 import os
 import random
@@ -132,8 +132,8 @@ def random_state(rng, depth, leaves, records):
     return name, f"{name} {{ first: {value}, second: {other_value} }}"
 
 
-# A program that has a claim of its own also has to prove the `proved require` lines and types'
-# claims of the package. If none of those is about its type of state, then any type will do.
+# This program has a claim of its own. If nothing that its release proves is about its type of
+# state, then any type will do.
 def no_release_needs_a_proof_about_its_states():
     rng = random.Random(1)
     keys = [("Int", "1"), ("i8", "-1"), ("Bool", "true"), ("Char", "'a'"), ("Text", '"a"')]

@@ -2,8 +2,7 @@
 
 part of plays
 
-// A lemma's lists can be any size, but `wins_from` is about those that a `List` can hold. A lemma
-// that leaves this limit out may be proved in the package, and yet not in an importer's release.
+// The most items that a `List` can hold. AGENTS.md says when a lemma has to state this limit.
 pub const max_list_size = 1 << 48
 
 // Two strategies make the same choice wherever it's the player's turn among these states.

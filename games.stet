@@ -131,7 +131,7 @@ pub fn Arena.states(self) -> [S] {
 
 // The hero has to bring the token to a target, which ends the play. The rival wins an endless one.
 pub fn Arena.reachability(self, is_target: fn(S) -> Bool) -> Game<S> {
-  claim result.is_played_on(self)
+  claim @consists_of(result.states, result.numbered.arena)
   claim result.numbered.goal is :reach(targets) and targets == @states.map(is_target)
 
   @with_goal(:reach(@states.map(is_target)))
@@ -139,7 +139,7 @@ pub fn Arena.reachability(self, is_target: fn(S) -> Bool) -> Game<S> {
 
 // The hero has to keep the token on safe states forever. Any other state ends the play.
 pub fn Arena.safety(self, is_safe: fn(S) -> Bool) -> Game<S> {
-  claim result.is_played_on(self)
+  claim @consists_of(result.states, result.numbered.arena)
   claim result.numbered.goal is :stay_safe(safe) and safe == @states.map(is_safe)
 
   @with_goal(:stay_safe(@states.map(is_safe)))
@@ -147,7 +147,7 @@ pub fn Arena.safety(self, is_safe: fn(S) -> Bool) -> Game<S> {
 
 // The hero has to make the highest priority that recurs endlessly an even one. Any Int will do.
 pub fn Arena.parity(self, priority: fn(S) -> Int) -> Game<S> {
-  claim result.is_played_on(self)
+  claim @consists_of(result.states, result.numbered.arena)
   claim result.numbered.goal is :parity(priorities) and priorities == @states.map(priority)
 
   @with_goal(:parity(@states.map(priority)))
@@ -169,7 +169,7 @@ pub fn Game.solve(self) -> Solution<S> {
 
   // No move is called winning where its player can't force a win, or the play is over.
   claim every number, state in @states {
-    if result.move_from(state) is not none {
+    if move_from(result.states, result.numbered.choices, state) is not none {
       result.winner_of(state) == @numbered.arena.owners[number]
         and not plays.is_over(@numbered, number)
     }
@@ -202,7 +202,7 @@ pub fn Game.solve_preferring(self, preference: fn(S) -> S?) -> Solution<S> {
 
   // A preferred move is made wherever its owner can win while making all of theirs.
   claim every player: Player {
-    preferences.is_followed(@numbered, result.numbered, @choices_of(preference), player)
+    preferences.is_followed(@numbered, result.numbered, choices_of(@states, preference), player)
   }
 
   // The preference is never asked where play is over, or twice about one state.
@@ -227,7 +227,7 @@ pub fn Game.solve_preferring(self, preference: fn(S) -> S?) -> Solution<S> {
       plain.numbered,
       solution.numbered,
       preferred,
-      @choices_of(preference),
+      choices_of(@states, preference),
     )
   }
 
@@ -253,13 +253,13 @@ pub fn Game.check_strategy(self, player: Player, region: [S], strategy: fn(S) ->
     fails Rejection<S> {
   // A strategy that can be beaten from any state of the region is never accepted.
   claim if succeeds {
-    every start in region { @wins_from(player, @choices_of(strategy), start) }
+    every start in region { @wins_from(player, choices_of(@states, strategy), start) }
   }
 
   // One that wins is never rejected, and a defeat is a real play. This holds because every defeat
   // is replayed.
   claim if fails {
-    any start in region { not @wins_from(player, @choices_of(strategy), start) }
+    any start in region { not @wins_from(player, choices_of(@states, strategy), start) }
   }
 
   claim if fails :beaten(defeat) {
@@ -271,7 +271,7 @@ pub fn Game.check_strategy(self, player: Player, region: [S], strategy: fn(S) ->
 
   // The strategy is only asked where it has to move, and never twice about one state.
   claim before asking.ask(number, known, _) {
-    plays.has_to_move(@numbered, player, known, @numbers_of(region), number)
+    plays.has_to_move(@numbered, player, known, numbers_of(@states, region), number)
       and asking.were_answered(known)
   } except [strategy]
 
@@ -289,15 +289,22 @@ pub fn Game.check_strategy(self, player: Player, region: [S], strategy: fn(S) ->
     @numbered,
     player,
     choices,
-    @choices_of(strategy),
+    choices_of(@states, strategy),
     visited,
   )
   if checker.find_defeat(@numbered, player, starts, choices, reached) is some(defeat) {
     play = defeat.play.map(number => @states[number])
     proof {
       states_have_their_numbers(@states)
-      prove @numbers_of(play) == defeat.play
-      plays.play_is_shared(@numbered, player, choices, @choices_of(strategy), visited, defeat.play)
+      prove numbers_of(@states, play) == defeat.play
+      plays.play_is_shared(
+        @numbered,
+        player,
+        choices,
+        choices_of(@states, strategy),
+        visited,
+        defeat.play,
+      )
       defeats.disproves_a_win(@numbered, player, choices, defeat)
     }
 
@@ -323,7 +330,7 @@ fn Game.check_region(self, player: Player, solution: Solution<S>) fails Rejectio
   }
 
   region = solution.region(player)
-  prove @choices_of(state => solution.winning_move(state)) == @choices_in(solution)
+  prove choices_of(@states, state => solution.winning_move(state)) == @choices_in(solution)
   proof equal_states_share_a_number(@states, region, solution.states)
   @check_strategy(player, region, state => solution.winning_move(state))
   prove every state in region { @wins_from(player, @choices_in(solution), state) }
@@ -381,30 +388,17 @@ pub fn Solution.winner(self, state: S) -> Player? {
 
 // The states from which a player can force a win, in increasing order.
 pub fn Solution.region(self, player: Player) -> List<S> {
+  claim lists_just(result, @states, state => @winner_of(state) == player)
   claim never panics
-  claim is_increasing(result)
-  claim every state in result { @winner_of(state) == player }
-  claim every state in @states {
-    if @winner_of(state) == player { result.has(state) }
-  }
 
-  var region = List<S>()
-  for number, winner in @numbered.winners {
-    invariant every state in region {
-      any at in 0..number { @states[at] == state and @numbered.winners[at] == player }
-    }
-
-    if winner == player { region.push(@states[number]) }
-  }
-
-  region
+  states_where(@states, @numbered.winners, winner => winner == player)
 }
 
 // Where a state's owner should move in order to win. It's none if they can't force a win, if the
 // play ends at this state, or if the state isn't in the arena.
 pub fn Solution.winning_move(self, state: S) -> S? {
-  claim result == @move_from(state)
+  claim result == move_from(@states, @numbered.choices, state)
   claim never panics
 
-  @states[try @numbered.choices[try number_of(@states, state)]]
+  chosen_move(@states, @numbered.choices, state)
 }

@@ -11,7 +11,8 @@ pub type Outcome = numbered.Outcome
 
 // A state's result, if it has one, ends the play. An endless play is a draw.
 pub fn Arena.with_draws(self, result_of: fn(S) -> GameResult?) -> DrawGame<S> {
-  claim result.is_played_on(self) and result.numbered.results == @states.map(result_of)
+  claim @consists_of(result.states, result.numbered.arena)
+  claim result.numbered.results == @states.map(result_of)
 
   game = numbered.DrawGame { arena: @numbered, results: @states.map(result_of) }
   DrawGame { states: @states, numbered: game }
@@ -65,7 +66,7 @@ pub fn DrawGame.check_strategy(
   // The strategy is only asked where it has to move, and never twice about one state.
   claim before asking.ask(number, known, _) {
     decided = @without_draws(player, claimed)
-    plays.has_to_move(decided.numbered, player, known, decided.numbers_of(region), number)
+    plays.has_to_move(decided.numbered, player, known, numbers_of(decided.states, region), number)
       and asking.were_answered(known)
       and perfect.moves_from(@numbered, number).size > 0
   } except [strategy]
@@ -73,8 +74,13 @@ pub fn DrawGame.check_strategy(
   claim before asking.ask(number, _, _) { asking.ask(number) never called } except [strategy]
 
   game = @without_draws(player, claimed)
-  prove game.choices_of(strategy) == @choices_of(strategy)
-  proof kept_claims_are_wins(@numbered, game.numbered, player, claimed, @choices_of(strategy))
+  proof kept_claims_are_wins(
+    @numbered,
+    game.numbered,
+    player,
+    claimed,
+    choices_of(@states, strategy),
+  )
   game.check_strategy(player, region, strategy) catch rejection {
     match rejection {
       :beaten(defeat) => {
@@ -84,8 +90,8 @@ pub fn DrawGame.check_strategy(
           game.numbered,
           player,
           claimed,
-          @choices_of(strategy),
-          game.numbers_of(defeat.play),
+          choices_of(@states, strategy),
+          numbers_of(game.states, defeat.play),
         )
         fail :broken(Counterexample { player, play: defeat.play, ending })
       }
@@ -236,51 +242,24 @@ pub fn DrawSolution.outcome(self, state: S) -> Outcome? {
 // loss. A tie goes to the move that was listed first. It's none if the play ends at this state, or
 // if the state isn't in the arena.
 pub fn DrawSolution.best_move(self, state: S) -> S? {
-  claim result == @move_from(state)
+  claim result == move_from(@states, @numbered.choices, state)
   claim never panics
 
-  @states[try @numbered.choices[try number_of(@states, state)]]
+  chosen_move(@states, @numbered.choices, state)
 }
 
 // The states from which a player can force a win, in increasing order.
 pub fn DrawSolution.region(self, player: Player) -> List<S> {
-  claim @lists_states_won_by(player, result)
+  claim lists_just(result, @states, state => @is_won_by(player, state))
   claim never panics
 
-  @states_won_by(player)
+  states_where(@states, @numbered.outcomes, found => found is :win(winner, _) and winner == player)
 }
 
 // The states from which neither player can force a win, in increasing order.
 pub fn DrawSolution.draws(self) -> List<S> {
-  claim @lists_states_won_by(none, result)
+  claim lists_just(result, @states, state => @is_won_by(none, state))
   claim never panics
 
-  @states_won_by(none)
-}
-
-fn DrawSolution.states_won_by(self, winner: Player?) -> List<S> {
-  claim @lists_states_won_by(winner, result)
-
-  proof states_have_their_numbers(@states)
-  var states = List<S>()
-  for number, outcome in @numbered.outcomes {
-    invariant is_increasing(states)
-    invariant every state in states {
-      any at in 0..number {
-        identical(@states[at], state) and winner_in(@numbered.outcomes[at]) == winner
-      }
-    }
-
-    invariant every at in 0..number {
-      if winner_in(@numbered.outcomes[at]) == winner { states.has(@states[at]) }
-    }
-
-    if winner_in(outcome) == winner { states.push(@states[number]) }
-  }
-
-  states
-}
-
-fn winner_in(outcome: Outcome) -> Player? {
-  if outcome is :win(winner, _) { winner } else { none }
+  states_where(@states, @numbered.outcomes, found => found is :draw)
 }

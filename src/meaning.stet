@@ -1,5 +1,8 @@
-// What an arena, a game and a solution say about the user's own states. The claims in games.stet
-// are written in these terms, which are never compiled.
+// What an arena, a game and a solution say about the user's own states. The claims in games.stet,
+// src/draws.stet and src/numbering.stet are written in these terms, which are never compiled.
+//
+// The terms that every kind of game shares come first, then those for `Game` and `Solution`, and
+// last those for games with draws.
 
 part of games
 
@@ -39,8 +42,35 @@ spec fn is_closed<S: Ordered>(region: [S], moves: fn(S) -> List<S>) -> Bool {
   }
 }
 
-spec fn Game.is_played_on(self, arena: Arena<S>) -> Bool {
-  identical(@states, arena.states) and identical(@numbered.arena, arena.numbered)
+// A game that has these states and this numbered arena is played on the arena.
+spec fn Arena.consists_of(self, states: [S], numbered: numbered.Arena) -> Bool {
+  identical(states, @states) and identical(numbered, @numbered)
+}
+
+// A strategy, in numbers. A move to a state that isn't in the game counts as no move.
+spec fn choices_of<S: Ordered>(states: [S], strategy: fn(S) -> S?) -> [u32?] {
+  states.map(state => choice_of(states, strategy(state)))
+}
+
+spec fn choice_of<S: Ordered>(states: [S], move: S?) -> u32? {
+  if move is some(target) and states.find(target) is some(number) { u32.of(number) } else { none }
+}
+
+// The move that these choices make from a state.
+spec fn move_from<S: Ordered + Copy + Owned>(states: [S], choices: [u32?], state: S) -> S? {
+  states.get(try try choices.get(try states.find(state)))
+}
+
+// A play or a region, in numbers. A state that isn't in the game has -1.
+spec fn numbers_of<S: Ordered>(states: [S], listed: [S]) -> [Int] {
+  listed.map(state => states.find(state) else -1)
+}
+
+// The list has, in increasing order, just the states that pass the test.
+spec fn lists_just<S: Ordered>(listed: [S], states: [S], is_wanted: fn(S) -> Bool) -> Bool {
+  is_increasing(listed) and (every state in listed { is_wanted(state) }) and every state in states {
+    if is_wanted(state) { listed.has(state) }
+  }
 }
 
 // Nobody can beat a player who makes these choices from `start`.
@@ -48,17 +78,8 @@ spec fn Game.wins_from(self, player: Player, choices: [u32?], start: S) -> Bool 
   @states.find(start) is some(number) and plays.wins_from(@numbered, player, choices, number)
 }
 
-// A strategy, in numbers. A move to a state that isn't in the game counts as no move.
-spec fn Game.choices_of(self, strategy: fn(S) -> S?) -> [u32?] {
-  @states.map(state => choice_of(@states, strategy(state)))
-}
-
 spec fn Game.choices_in(self, solution: Solution<S>) -> [u32?] {
-  @choices_of(state => solution.move_from(state))
-}
-
-spec fn choice_of<S: Ordered>(states: [S], move: S?) -> u32? {
-  if move is some(target) and states.find(target) is some(number) { u32.of(number) } else { none }
+  choices_of(@states, state => move_from(solution.states, solution.numbered.choices, state))
 }
 
 // The defeat's loser follows the strategy throughout its play, and loses in the way that it says.
@@ -66,13 +87,11 @@ spec fn Game.is_beaten_by(self, strategy: fn(S) -> S?, defeat: Defeat<S>) -> Boo
   defeats.is_real(
     @numbered,
     defeat.loser,
-    @choices_of(strategy),
-    @numbers_of(defeat.play),
+    choices_of(@states, strategy),
+    numbers_of(@states, defeat.play),
     defeat.ending,
   )
 }
-
-spec fn Game.numbers_of(self, play: [S]) -> [Int] { play.map(state => @states.find(state) else -1) }
 
 // Every state has a winner, who wins from there by making the solution's moves.
 spec fn Game.is_solved_by(self, solution: Solution<S>) -> Bool {
@@ -85,14 +104,6 @@ spec fn Solution.winner_of(self, state: S) -> Player? {
   @numbered.winners.get(try @states.find(state))
 }
 
-spec fn Solution.move_from(self, state: S) -> S? {
-  @states.get(try try @numbered.choices.get(try @states.find(state)))
-}
-
-spec fn DrawGame.is_played_on(self, arena: Arena<S>) -> Bool {
-  identical(@states, arena.states) and identical(@numbered.arena, arena.numbered)
-}
-
 // No play from `start` breaks the claim while the player follows the strategy.
 spec fn DrawGame.keeps_claim(
   self,
@@ -102,7 +113,7 @@ spec fn DrawGame.keeps_claim(
   start: S,
 ) -> Bool {
   @states.find(start) is some(number)
-    and is_unbroken(@numbered, player, claimed, @choices_of(strategy), number)
+    and is_unbroken(@numbered, player, claimed, choices_of(@states, strategy), number)
 }
 
 // Its player follows the strategy throughout its play, which breaks the claim as it says.
@@ -112,13 +123,9 @@ spec fn DrawGame.is_counterexample(
   strategy: fn(S) -> S?,
   found: Counterexample<S>,
 ) -> Bool {
-  (choices, play) = (@choices_of(strategy), found.play.map(state => @states.find(state) else -1))
+  (choices, play) = (choices_of(@states, strategy), numbers_of(@states, found.play))
   is_play(@numbered, found.player, choices, play)
     and breaks(@numbered, found.player, claimed, choices, play, found.ending)
-}
-
-spec fn DrawGame.choices_of(self, strategy: fn(S) -> S?) -> [u32?] {
-  @states.map(state => choice_of(@states, strategy(state)))
 }
 
 // This and the next two read the game for themselves, and don't give its draws to either player.
@@ -172,19 +179,7 @@ spec fn DrawSolution.outcome_of(self, state: S) -> Outcome? {
   @numbered.outcomes.get(try @states.find(state))
 }
 
-spec fn DrawSolution.move_from(self, state: S) -> S? {
-  @states.get(try try @numbered.choices.get(try @states.find(state)))
-}
-
-// The list has, in order, just the states that have this winner. With none, those are the draws.
-spec fn DrawSolution.lists_states_won_by(self, winner: Player?, listed: [S]) -> Bool {
-  is_increasing(listed)
-    and (every state in listed { @is_won_by(winner, state) })
-    and every state in @states {
-      if @is_won_by(winner, state) { listed.has(state) }
-    }
-}
-
+// With no winner, that's whether the state is a draw.
 spec fn DrawSolution.is_won_by(self, winner: Player?, state: S) -> Bool {
   match @outcome_of(state) {
     some(:win(player, _)) => winner == player

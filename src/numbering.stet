@@ -35,3 +35,37 @@ fn number_of<S: Ordered>(ordered: [S], state: S) -> Size? {
 fn are_states(choices: [u32?], count: Size) -> Bool {
   choices.all(choice => if choice is some(state) { state < count } else { true })
 }
+
+// Where a state's choice leads. It's none if it has no choice, or isn't one of the states.
+fn chosen_move<S: Ordered + Copy + Owned>(states: [S], choices: [u32?], state: S) -> S? {
+  states[try choices[try number_of(states, state)]]
+}
+
+// The states whose answers pass a test. There's an answer for each state.
+fn states_where<S: Ordered + Copy + Owned, Answer>(
+  states: States<S>,
+  answers: [Answer],
+  is_wanted: fn(Answer) -> Bool,
+) -> List<S> {
+  require answers.size == states.size
+  claim lists_just(result, states, state => {
+    states.find(state) is some(number) and is_wanted(answers[number])
+  })
+
+  proof states_have_their_numbers(states)
+  var listed = List<S>()
+  for number, answer in answers {
+    invariant is_increasing(listed)
+    invariant every state in listed {
+      any at in 0..number { identical(states[at], state) and is_wanted(answers[at]) }
+    }
+
+    invariant every at in 0..number {
+      if is_wanted(answers[at]) { listed.has(states[at]) }
+    }
+
+    if is_wanted(answer) { listed.push(states[number]) }
+  }
+
+  listed
+}

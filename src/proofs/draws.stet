@@ -12,7 +12,7 @@ internal spec fn DrawSolution.solves(
   result_of: fn(S) -> GameResult?,
 ) -> Bool {
   arena.is_described_by(owner, moves)
-    and game.is_played_on(arena)
+    and arena.consists_of(game.states, game.numbered.arena)
     and game.numbered.results == game.states.map(result_of)
     and identical(@states, game.states)
     and perfect.is_solved(game.numbered, @numbered)
@@ -36,7 +36,7 @@ internal proof fn described_play_loses_no_ground<S: Ordered + Copy + Owned>(
     from = play[step - 1]
     result_of(from) is none
       and moves(from).has(play[step])
-      and (owner(from) != player or solution.move_from(from) == play[step])
+      and (owner(from) != player or solution.best_move(from) == play[step])
   }
 
   claim solution.outcome_of(play[0]) is some(first)
@@ -83,7 +83,7 @@ proof fn described_move_loses_no_ground<S: Ordered + Copy + Owned>(
 ) {
   require solution.solves(arena, game, owner, moves, result_of)
   require solution.outcome_of(from) is not none, result_of(from) is none, moves(from).has(to)
-  require owner(from) != player or solution.move_from(from) == to
+  require owner(from) != player or solution.best_move(from) == to
   claim solution.outcome_of(from) is some(earlier)
     and solution.outcome_of(to) is some(later)
     and perfect.is_no_worse(player, earlier, later, 1)
@@ -111,7 +111,7 @@ internal proof fn described_state_is_solved<S: Ordered + Copy + Owned>(
     some(:won_by(winner)) => solution.outcome_of(state) == :win(winner, 0)
     some(:drawn) => solution.outcome_of(state) == :draw
     none if moves(state).size == 0 => solution.outcome_of(state) == :win(owner(state).opponent(), 0)
-    none => solution.move_from(state) is some(next)
+    none => solution.best_move(state) is some(next)
       and moves(state).has(next)
       and solution.outcome_of(state) is not some(:win(_, 0))
   }

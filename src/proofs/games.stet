@@ -65,17 +65,17 @@ internal proof fn described_play_goes_well<S: Ordered + Copy + Owned>(
   player: Player,
   play: [S],
 ) {
-  require arena.is_described_by(owner, moves), game.is_played_on(arena)
+  require arena.is_described_by(owner, moves), arena.consists_of(game.states, game.numbered.arena)
   require plays.is_solved(game.numbered, solution.numbered), identical(solution.states, game.states)
   require 0 < play.size <= plays.max_list_size, solution.winner_of(play[0]) == player
   require every step in 1..play.size {
     from = play[step - 1]
     moves(from).has(play[step])
       and not game.goal_stops_at(from)
-      and (owner(from) != player or solution.move_from(from) == play[step])
+      and (owner(from) != player or solution.winning_move(from) == play[step])
   }
 
-  spec numbers = game.numbers_of(play)
+  spec numbers = numbers_of(game.states, play)
   claim every at, number in numbers {
     0 <= number < game.states.size and game.states[number] == play[at]
   }
@@ -84,7 +84,7 @@ internal proof fn described_play_goes_well<S: Ordered + Copy + Owned>(
 
   spec last = play[play.size - 1]
   claim if owner(last) == player and not game.goal_stops_at(last) {
-    solution.move_from(last) is some(next) and moves(last).has(next)
+    solution.winning_move(last) is some(next) and moves(last).has(next)
   }
 
   prove every step in 1..play.size {
@@ -125,12 +125,12 @@ proof fn described_choice_is_legal<S: Ordered + Copy + Owned>(
   player: Player,
   state: S,
 ) {
-  require arena.is_described_by(owner, moves), game.is_played_on(arena)
+  require arena.is_described_by(owner, moves), arena.consists_of(game.states, game.numbered.arena)
   require identical(solution.states, game.states)
   require game.states.find(state) is some(number)
     and plays.can_stand_at(game.numbered, player, solution.numbered.choices, number)
   claim if owner(state) == player and not game.goal_stops_at(state) {
-    solution.move_from(state) is some(next) and moves(state).has(next)
+    solution.winning_move(state) is some(next) and moves(state).has(next)
   }
 }
 
@@ -144,11 +144,11 @@ proof fn described_move_is_allowed<S: Ordered + Copy + Owned>(
   from: S,
   to: S,
 ) {
-  require arena.is_described_by(owner, moves), game.is_played_on(arena)
+  require arena.is_described_by(owner, moves), arena.consists_of(game.states, game.numbered.arena)
   require identical(solution.states, game.states),
     game.states.has(from),
     not game.goal_stops_at(from)
-  require moves(from).has(to), owner(from) != player or solution.move_from(from) == to
+  require moves(from).has(to), owner(from) != player or solution.winning_move(from) == to
   claim game.states.find(from) is some(source)
     and game.states.find(to) is some(target)
     and plays.allows(game.numbered, player, solution.numbered.choices, source, target)
@@ -177,6 +177,6 @@ internal proof fn highest_priority_decides<S: Ordered + Copy + Owned>(
   require game.numbered.goal is :parity(priorities) and priorities == game.states.map(priority)
   require has_all(game.states, play), 0 <= from <= top < play.size
   require every at in from..play.size { priority(play[at]) <= priority(play[top]) }
-  claim plays.hero_wins_loop(game.numbered, game.numbers_of(play)[from..])
+  claim plays.hero_wins_loop(game.numbered, numbers_of(game.states, play)[from..])
     == (priority(play[top]) % 2 == 0)
 }

@@ -18,6 +18,19 @@ pub data Arena { owners: List<Player>, moves: Graph }
     moves.targets.all(target => target < owners.size),
     every state in 0..owners.size { moves.first_edge(state) <= moves.first_edge(state + 1) }
 
+// An arena's moves, without those from the states where play is over. It suits any kind of game.
+pub data PlayableMoves { arena: Frozen<Arena>, is_over: List<Bool> }
+  where is_over.size == arena.owners.size
+
+pub fn PlayableMoves.state_count(self) -> Size { @arena.owners.size }
+
+pub fn PlayableMoves.moves_from(self, state: Size) -> [u32] {
+  require state < @state_count()
+
+  moves = @arena.moves.successors(state)
+  if @is_over[state] { moves[..0] } else { moves }
+}
+
 pub type GameResult = won_by(Player) | drawn
 
 // Each list has an item for each state.
@@ -55,6 +68,11 @@ pub fn Game.winner_at(self, state: Size) -> Player? {
     _ if @arena.moves.successors(state).is_empty() => @arena.owners[state].opponent()
     _ => none
   }
+}
+
+pub fn Game.playable_moves(self) -> PlayableMoves {
+  is_over = List.filled_by(@state_count(), state => @winner_at(state) is not none)
+  PlayableMoves { arena: @arena, is_over }
 }
 
 // An endless play is won by the player whom its highest recurring priority favors. That covers the
@@ -98,6 +116,11 @@ pub fn DrawGame.result_at(self, state: Size) -> GameResult? {
   }
 
   @results[state]
+}
+
+pub fn DrawGame.playable_moves(self) -> PlayableMoves {
+  is_over = List.filled_by(@state_count(), state => @result_at(state) is not none)
+  PlayableMoves { arena: @arena, is_over }
 }
 
 // A win has its winner and its distance.

@@ -1,10 +1,9 @@
-// A game's moves, turned around. `Graph.reversed` does the same, but claims nothing about its
-// edges, and the solver's proof needs to know that each move is there exactly once.
+// A game's playable moves, turned around. `Graph.reversed` does the same, but claims nothing about
+// its edges, and the solvers' proofs need to know that each move is there exactly once.
 
 part proofs/predecessors
 
-import ./numbered { Game }
-import ./plays { moves_from }
+import ./numbered { PlayableMoves }
 
 // The moves to state n come from `sources[offsets[n]..offsets[n + 1]]`.
 pub type Predecessors { offsets: List<Size>, sources: List<u32> }
@@ -14,36 +13,36 @@ pub fn Predecessors.of_state(self, state: Size) -> [u32] {
   @sources[@offsets[state]..@offsets[state + 1]]
 }
 
-pub spec fn Predecessors.are_of(self, game: Game) -> Bool {
+pub spec fn Predecessors.are_of(self, playable: PlayableMoves) -> Bool {
   opaque
-  @offsets.size == game.state_count() + 1 and every to in 0..game.state_count() {
+  @offsets.size == playable.state_count() + 1 and every to in 0..playable.state_count() {
     @offsets[to] <= @offsets[to + 1] <= @sources.size
-      and @of_state(to) == sources_of(game, to, game.state_count())
+      and @of_state(to) == sources_of(playable, to, playable.state_count())
   }
 }
 
 // A counting sort of the moves by their targets.
-pub fn Predecessors.new(game: Game) -> Predecessors {
-  claim result.are_of(game)
+pub fn Predecessors.new(playable: PlayableMoves) -> Predecessors {
+  claim result.are_of(playable)
 
-  count = game.state_count()
-  offsets = running_totals(in_degrees(game))
+  count = playable.state_count()
+  offsets = running_totals(in_degrees(playable))
   var sources = List.filled(offsets[count], u32(0)), ends = copy offsets[..count]
   for from in 0..count {
     invariant every to in 0..count {
       offsets[to] <= ends[to] <= offsets[to + 1]
-        and sources[offsets[to]..ends[to]] == sources_of(game, to, from)
+        and sources[offsets[to]..ends[to]] == sources_of(playable, to, from)
     }
 
-    moves = playable_moves(game, from)
+    moves = playable.moves_from(from)
     for done, target in moves {
       invariant every to in 0..count {
         offsets[to] <= ends[to] <= offsets[to + 1]
           and sources[offsets[to]..ends[to]]
-            == sources_of(game, to, from) + repeated(u32(from), moves[..done].count_of(u32(to)))
+            == sources_of(playable, to, from) + repeated(u32(from), moves[..done].count_of(u32(to)))
       }
 
-      proof sources_grow(game, target, from + 1, count)
+      proof sources_grow(playable, target, from + 1, count)
       prove moves[..done].count_of(target) < moves.count_of(target)
       add_source(edit sources, edit ends, offsets, u32(from), target)
     }
@@ -74,28 +73,21 @@ fn add_source(edit sources: [u32], edit ends: [Size], offsets: [Size], from: u32
   ends[target] += 1
 }
 
-// Play stops at an ending, so its moves are left out.
-fn playable_moves(game: Game, from: Size) -> [u32] {
-  require from < game.state_count()
-  claim result == moves_from(game, from)
+fn in_degrees(playable: PlayableMoves) -> List<Size> {
+  claim result.size == playable.state_count(), result.sum() <= playable.arena.moves.targets.size
+  claim every to, degree in result {
+    degree == sources_of(playable, to, playable.state_count()).size
+  }
 
-  moves = game.arena.moves.successors(from)
-  if game.winner_at(from) is none { moves } else { moves[..0] }
-}
-
-fn in_degrees(game: Game) -> List<Size> {
-  claim result.size == game.state_count(), result.sum() <= game.move_count()
-  claim every to, degree in result { degree == sources_of(game, to, game.state_count()).size }
-
-  var degrees = List<Size>.filled(game.state_count(), 0)
-  for from in 0..game.state_count() {
-    moves = playable_moves(game, from)
+  var degrees = List<Size>.filled(playable.state_count(), 0)
+  for from in 0..playable.state_count() {
+    moves = playable.moves_from(from)
     for done, target in moves {
       invariant every to, degree in degrees {
-        degree == sources_of(game, to, from).size + moves[..done].count_of(u32(to))
+        degree == sources_of(playable, to, from).size + moves[..done].count_of(u32(to))
       }
 
-      invariant degrees.sum() <= game.arena.moves.first_edge(from) + done
+      invariant degrees.sum() <= playable.arena.moves.first_edge(from) + done
 
       degrees[target] += 1
     }

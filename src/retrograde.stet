@@ -16,8 +16,7 @@ pub fn solve(game: DrawGame) -> DrawSolution {
   claim never panics
   claim terminates
 
-  // The moves are the same whoever is given the draws.
-  predecessors = Predecessors(game.giving_draws_to(:hero))
+  predecessors = Predecessors(game.playable_moves())
   heros = distances_to_win(game, predecessors, :hero)
   rivals = distances_to_win(game, predecessors, :rival)
 
@@ -62,7 +61,7 @@ fn outcome_of(heros: u32?, rivals: u32?) -> Outcome {
 // For each state, the fewest moves in which the player can force a win, or none if they can't. It
 // looks at each move once at most.
 fn distances_to_win(game: DrawGame, predecessors: Predecessors, player: Player) -> List<u32?> {
-  proved require lists_moves(predecessors, game)
+  proved require predecessors.are_of(game.playable_moves())
   claim result.size == game.state_count()
   claim every state, distance in result { is_distance(game, player, state, distance) }
 
@@ -96,11 +95,11 @@ type Search {
   // How many more of each state's moves have to turn out to win before it does.
   needed: List<Size>,
 }
-  claim lists_moves(@predecessors, @game)
+  claim @predecessors.are_of(@game.playable_moves())
   claim @distances.size == @game.state_count(), @needed.size == @game.state_count()
 
 fn Search.new(game: DrawGame, predecessors: Predecessors, player: Player) -> Search {
-  proved require lists_moves(predecessors, game)
+  proved require predecessors.are_of(game.playable_moves())
   claim result.has_counted(), result.has_found_below(0)
 
   count = game.state_count()

@@ -45,7 +45,7 @@ type Solver {
 }
   claim @order.size == @game.state_count(), are_inverse(@order, @positions)
   claim @escapes.size == @order.size, @winners.size == @order.size, @choices.size == @order.size
-  claim @predecessors.are_of(@game), plays.are_below(@choices, @order.size)
+  claim @predecessors.are_of(@game.playable_moves()), plays.are_below(@choices, @order.size)
   claim every state, choice in @choices { choice is none or not plays.is_over(@game, state) }
 
 fn Solver.new(game: Game) -> Solver {
@@ -54,7 +54,7 @@ fn Solver.new(game: Game) -> Solver {
   count = game.state_count()
   Solver {
     game,
-    predecessors: Predecessors(game),
+    predecessors: Predecessors(game.playable_moves()),
     order: List.filled_by(count, state => u32(state)),
     positions: List.filled_by(count, state => u32(state)),
     escapes: List.filled(count, 0),

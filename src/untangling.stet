@@ -51,7 +51,7 @@ fn Tangle.new(game: Game, player: Player, solution: Solution, wishes: [u32?]) ->
     game,
     player,
     solution,
-    predecessors: Predecessors(game),
+    predecessors: Predecessors(game.playable_moves()),
     wishes: copy wishes,
     ranges: [(0, order.size)],
     order,

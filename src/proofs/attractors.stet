@@ -156,6 +156,21 @@ proof fn Solver.count_splits(self, moves: [u32], next: Int) {
   if moves.size > 0 { @count_splits(moves[..moves.size - 1], next) }
 }
 
+// A state is listed as often as the game's rules let it make the move.
+proof fn predecessors_match(game: Game, predecessors: Predecessors, to: u32) {
+  require predecessors.are_of(game.playable_moves()), to < game.state_count()
+  claim every from: u32 {
+    predecessors.of_state(to).count_of(from) == moves_from(game, from).count_of(to)
+  }
+
+  predecessors.match_moves(game.playable_moves(), to)
+
+  // The code and the claims agree on where play is over.
+  prove every from in 0..game.state_count() {
+    game.playable_moves().moves_from(from) == moves_from(game, from)
+  }
+}
+
 // The moves to the state at `next` are just those of its predecessors.
 proof fn Solver.moves_become_pending(
   self,
@@ -174,7 +189,12 @@ proof fn Solver.moves_become_pending(
   }
 
   sources = @predecessors.of_state(@order[next])
-  @predecessors.match_moves(@game, @order[next])
+  predecessors_match(@game, @predecessors, @order[next])
+
+  // The prover is slow to get from a count to `has` by itself.
+  prove every from in sources { moves_from(@game, from).count_of(@order[next]) > 0 } by {
+    prove sources.count_of(from) > 0
+  }
 
   @counts_are_kept(before, end, start)
   @counts_are_kept(before, end, next)

@@ -2,11 +2,6 @@
 
 part of retrograde
 
-// Each state's predecessors are listed as often as they have the move.
-spec fn lists_moves(predecessors: Predecessors, game: DrawGame) -> Bool {
-  predecessors.are_of(game.giving_draws_to(:hero))
-}
-
 spec fn is_within(distance: u32?, limit: Int) -> Bool { distance is some(moves) and moves <= limit }
 
 spec fn is_distance(game: DrawGame, player: Player, state: Int, distance: u32?) -> Bool {
@@ -86,14 +81,14 @@ spec fn are_added(before: [Size], after: [Size], was: [u32], layer: [u32]) -> Bo
 }
 
 proof fn predecessors_match(game: DrawGame, predecessors: Predecessors, to: u32) {
-  require lists_moves(predecessors, game), to < game.state_count()
+  require predecessors.are_of(game.playable_moves()), to < game.state_count()
   claim every from: u32 {
     predecessors.of_state(to).count_of(from) == moves_from(game, from).count_of(to)
   }
 
   claim every from in predecessors.of_state(to) { from < game.state_count() }
 
-  predecessors.match_moves(game.giving_draws_to(:hero), to)
+  predecessors.match_moves(game.playable_moves(), to)
 
   prove every from in predecessors.of_state(to) { moves_from(game, from).count_of(to) > 0 } by {
     prove predecessors.of_state(to).count_of(from) > 0

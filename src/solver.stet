@@ -269,8 +269,9 @@ fn Solver.top_states(self, start: Size) -> (Player, List<u32>) {
 }
 
 // Gives `player` the targets, and each state of the subgame from which they can force play into
-// one, unless the opponent stays put and loses by that. Returns the start of the subgame that's
-// left. It takes time linear in the subgame's states and the moves to and from them.
+// one, or else make the opponent wait forever and lose (see `count_futile_waits`). Returns the
+// start of the subgame that's left. It takes time linear in the subgame's states and the moves to
+// and from them.
 fn Solver.attract(edit self, player: Player, start: Size, targets: [u32]) -> Size {
   proved require @has_in_order(start, targets)
   claim @keeps(old self, start), start + targets.size <= result <= @order.size
@@ -397,20 +398,27 @@ fn move_to(edit order: [u32], edit positions: [u32], state: u32, position: Size)
   positions.swap(state, displaced)
 }
 
-// Counts the moves by which the opponent might keep a state from `player`. Staying put isn't one if
-// `player` would win that loop, or else a line of such states would take a round for each. Only a
-// parity game needs that, since the others never take a second round.
+// Counts the moves by which the opponent might keep one of their states from `player`.
 fn Solver.count_escapes(self, player: Player, state: u32, start: Size) -> Size {
   proved require moves_from(@game, state).size > 0, @at(state) >= start
   claim result == @moves_past(state, start) - @futile_waits(player, state)
 
-  moves = @game.arena.moves.successors(state)
-  within = moves.count(target => @positions[target] >= start)
-  waits = moves.count(target => target == state)
+  within = @game.arena.moves.successors(state).count(target => @positions[target] >= start)
+  within - @count_futile_waits(player, state)
+}
+
+// A wait is a move that stays put. It's futile if `player` would win by its being made forever, so
+// it's no escape from their attractor. If it counted as one, a line of such states would take a
+// round for each. Only a parity game needs this rule, since the others never take a second round.
+fn Solver.count_futile_waits(self, player: Player, state: u32) -> Size {
+  proved require moves_from(@game, state).size > 0
+  claim result == @futile_waits(player, state)
+
+  waits = @game.arena.moves.successors(state).count(target => target == state)
   if waits > 0 and @game.goal is :parity(priorities) and favored_by(priorities[state]) == player {
-    within - waits
+    waits
   } else {
-    within
+    0
   }
 }
 

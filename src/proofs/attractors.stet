@@ -1,4 +1,5 @@
-// Why `attract` finds just the states from which a player can force play into the targets.
+// Why `attract` only takes states from which a player can force play into the targets, or else make
+// the opponent stay put forever and lose. It leaves none from which they can force play in.
 
 part of solver
 
@@ -51,7 +52,8 @@ spec fn Solver.begins_with(self, before: Solver, start: Int, targets: [u32]) -> 
 }
 
 // The player has been given `order[start..end]`. They can force play from the part that begins at
-// `first` into the part before it, and can't force it in from any later state.
+// `first` into the part before it, unless the opponent stays put and loses by that. They can't
+// force it in from any later state.
 spec fn Solver.is_attractor(self, player: Player, start: Int, first: Int, end: Int) -> Bool {
   0 <= start <= first <= end <= @order.size
     and @are_attracted(player, start, first, end)

@@ -218,7 +218,7 @@ pub fn Game.solve_preferring(self, preference: fn(S) -> S?) -> Solution<S> {
     if choice is not none { preferred[number] = @preferred_move(number, preference) }
   }
 
-  numbered = preferences.follow(@numbered, plain.numbered, preferred)
+  numbered = preferences.apply(@numbered, plain.numbered, preferred)
   solution = Solution { states: @states, numbered }
   proof {
     answers_carry_over(self, solution)
@@ -242,8 +242,8 @@ fn Game.preferred_move(self, from: Size, preference: fn(S) -> S?) -> u32? {
     == preferences.if_legal(@numbered, from, choice_of(@states, preference(@states[from])))
 
   proof states_have_their_numbers(@states)
-  wish = try preference(@states[from])
-  @numbered.arena.moves.successors(from).first_where(to => @states[to] == wish)
+  preferred = try preference(@states[from])
+  @numbered.arena.moves.successors(from).first_where(to => @states[to] == preferred)
 }
 
 // Checks that a strategy, from whatever source, wins against any opponent from each state of a

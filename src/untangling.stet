@@ -1,20 +1,20 @@
-// Chooses which of a player's wishes to give up, when together they close loops that the player
-// loses. It only proposes, so a slip here could cost a wish, but not a win.
+// Chooses which of a player's preferences to give up, when together they close loops that the
+// player loses. It only proposes, so a slip here could cost a preference, but not a win.
 
 import graph { Graph }
 import ./numbered { Game, Player, Solution, favored_by }
 import ./predecessors { Predecessors }
 
-// Returns wishes that the player can make all of, and still win all of their states. One is only
-// left out if the solution doesn't make it, and it's on a losing loop of wishes, the solution's
-// moves and the opponent's.
+// Returns preferences that the player can make all of, and still win all of their states. One is
+// only left out if the solution doesn't make it, and it's on a losing loop of preferred moves, the
+// solution's moves and the opponent's.
 //
 // It looks for those loops as ranking.stet does, so it takes linear time if there's one priority.
-pub fn untangle(game: Game, player: Player, solution: Solution, wishes: [u32?]) -> List<u32?> {
-  var tangle = Tangle(game, player, solution, wishes)
+pub fn untangle(game: Game, player: Player, solution: Solution, usable: [u32?]) -> List<u32?> {
+  var tangle = Tangle(game, player, solution, usable)
   while tangle.ranges.pop() is some((start, end)) { tangle.split(start, end) }
 
-  tangle.wishes
+  tangle.kept
 }
 
 // The player's states are put in an order in which a move to an earlier state is always safe.
@@ -24,7 +24,7 @@ type Tangle {
   // Its moves are what the player can fall back on.
   solution: read Solution,
   predecessors: Predecessors,
-  wishes: List<u32?>,
+  kept: List<u32?>,
   order: List<u32>,
   // Where each state is in `order`. The opponent's states count as coming after it.
   positions: List<u32>,
@@ -35,12 +35,12 @@ type Tangle {
   end: Size = 0,
   // During `cut`, how many of an opponent's state's moves go to states that aren't placed.
   escapes: List<Size>,
-  // During `cut`, whether a state may give up its wish, and those that may have a way to.
+  // During `cut`, whether a state may give up its preference, and those that may have a way to.
   is_loose: List<Bool>,
   due: List<u32> = [],
 }
 
-fn Tangle.new(game: Game, player: Player, solution: Solution, wishes: [u32?]) -> Tangle {
+fn Tangle.new(game: Game, player: Player, solution: Solution, usable: [u32?]) -> Tangle {
   count = game.state_count()
   order =
     List.filled_by(count, state => u32(state)).filter(state => solution.winners[state] == player)
@@ -52,7 +52,7 @@ fn Tangle.new(game: Game, player: Player, solution: Solution, wishes: [u32?]) ->
     player,
     solution,
     predecessors: Predecessors(game.playable_moves()),
-    wishes: copy wishes,
+    kept: copy usable,
     ranges: [(0, order.size)],
     order,
     positions,
@@ -62,7 +62,7 @@ fn Tangle.new(game: Game, player: Player, solution: Solution, wishes: [u32?]) ->
 }
 
 // Which of the player's moves a graph has. It has all of the opponent's.
-type Moves = wished | fallback | both
+type Moves = preferred | fallback | both
 
 // The moves among `order[start..end]`. Node n is `order[start + n]`.
 fn Tangle.graph_of(self, start: Size, end: Size, moves: Moves) -> Graph {
@@ -70,11 +70,11 @@ fn Tangle.graph_of(self, start: Size, end: Size, moves: Moves) -> Graph {
     if @game.winner_at(state) is not none { return }
 
     fallback = @solution.choices[state]
-    wished = @wishes[state] else fallback
+    preferred = @kept[state] else fallback
     for to in @game.arena.moves.successors(state) {
       is_made = @game.arena.owners[state] != @player
-        or (to == wished and moves != :fallback)
-        or (to == fallback and moves != :wished)
+        or (to == preferred and moves != :fallback)
+        or (to == fallback and moves != :preferred)
       if is_made and start <= @positions[to] < end { edges.add(@positions[to] - start) }
     }
   })
@@ -84,7 +84,7 @@ fn Tangle.graph_of(self, start: Size, end: Size, moves: Moves) -> Graph {
 fn Tangle.split(edit self, start: Size, end: Size) {
   members = copy @order[start..end]
   for state in members {
-    if @wishes[state] is some(to) and @positions[to] >= end { @wishes[state] = none }
+    if @kept[state] is some(to) and @positions[to] >= end { @kept[state] = none }
   }
 
   moves = @graph_of(start, end, :both)
@@ -111,10 +111,10 @@ fn Tangle.split(edit self, start: Size, end: Size) {
 }
 
 // Orders a component whose highest priority favors the opponent. It works back from the earlier
-// states, as an attractor does, and gives up a wish only when it can get no further.
+// states, as an attractor does, and gives up a preference only when it can get no further.
 fn Tangle.cut(edit self, start: Size, end: Size) {
   members = copy @order[start..end]
-  deepest_first = @graph_of(start, end, :wished).postorder(List.filled_by(members.size, n => n))
+  deepest_first = @graph_of(start, end, :preferred).postorder(List.filled_by(members.size, n => n))
   blocks = @graph_of(start, end, :fallback).strongly_connected_components()
 
   @next = start
@@ -131,9 +131,10 @@ fn Tangle.cut(edit self, start: Size, end: Size) {
 
   @spread(start)
 
-  // A wish that only leads to a loop comes after those that are on it, so it's likely to be kept.
+  // A preference that only leads to a loop comes after those that are on it, so it's likely to be
+  // kept.
   for state in deepest_first.map(node => members[node]) {
-    if @wishes[state] is none or @wishes[state] == @solution.choices[state] { continue }
+    if @kept[state] is none or @kept[state] == @solution.choices[state] { continue }
 
     @is_loose[state] = true
     @due.push(state)
@@ -161,7 +162,7 @@ fn Tangle.spread(edit self, start: Size) {
 
     state = @due.pop() else return
     if @is_unplaced(state) and @has_way_out(state) {
-      @wishes[state] = none
+      @kept[state] = none
       @place(state)
     }
   }
@@ -174,7 +175,7 @@ fn Tangle.notice(edit self, from: u32, to: u32) {
   if @game.arena.owners[from] != @player {
     @escapes[from] -= 1
     if @escapes[from] == 0 { @place(from) }
-  } else if @wishes[from] is none or @wishes[from] == to {
+  } else if @kept[from] is none or @kept[from] == to {
     @place(from)
   } else if @is_loose[from] {
     @due.push(from)

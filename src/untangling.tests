@@ -20,7 +20,7 @@ fn is_on_losing_loop(game: Game, player: Player, moves: [List<Int>], from: Int, 
   })
 }
 
-test "the wishes that are kept can all be made, and the rest are on losing loops" {
+test "the preferences that are kept can all be made, and the rest are on losing loops" {
   kind = each(0..3)
   var rng = random.new(1)
   for round in 0..3000 {
@@ -37,13 +37,13 @@ test "the wishes that are kept can all be made, and the rest are on losing loops
     game = game_of(owners, moves, goal)
     solution = solver.solve(game)
     for player in Player.all {
-      wishes = List<u32?>.filled_by(size, state => {
+      usable = List<u32?>.filled_by(size, state => {
         if owners[state] != player or solution.choices[state] is none { return none }
         to = try rng.choice(moves[state])
         if solution.winners[to] == player { u32(to) } else { none }
       })
 
-      kept = untangle(game, player, solution, wishes)
+      kept = untangle(game, player, solution, usable)
       narrowed = List.filled_by(size, state => {
         if kept[state] is some(to) { [Int(to)] } else { moves[state] }
       })
@@ -51,14 +51,14 @@ test "the wishes that are kept can all be made, and the rest are on losing loops
       expect solver.solve(game_of(owners, narrowed, goal)).winners == solution.winners
 
       possible = List.filled_by(size, state => moves[state].filter(to => {
-        owners[state] != player or [wishes[state], solution.choices[state]].has(u32(to))
+        owners[state] != player or [usable[state], solution.choices[state]].has(u32(to))
       }))
 
-      for state, wish in wishes {
-        expect kept[state] == wish
+      for state, move in usable {
+        expect kept[state] == move
           or (kept[state] is none
-            and wish is some(to)
-            and wish != solution.choices[state]
+            and move is some(to)
+            and move != solution.choices[state]
             and is_on_losing_loop(game, player, possible, state, to))
       }
     }

@@ -13,8 +13,8 @@ fn seven_states() -> Game<Int> {
 }
 
 // Solves with these (from, to) preferences, and has the checker accept the solution.
-fn preferring(game: Game<Int>, wishes: [(Int, Int)]) -> Solution<Int> {
-  solution = game.solve_preferring(state => wishes.first_where(wish => wish.0 == state)?.1)
+fn preferring(game: Game<Int>, preferred: [(Int, Int)]) -> Solution<Int> {
+  solution = game.solve_preferring(state => preferred.first_where(move => move.0 == state)?.1)
   game.check(solution)
   expect Player.all.all(player => solution.region(player) == game.solve().region(player))
   solution
@@ -28,8 +28,8 @@ test "both players make their preferred moves" {
 }
 
 test "a preference that's illegal, unknown, the opponent's or a loser's is passed over" {
-  wishes = each<List<(Int, Int)>>([(3, 4), (4, 3)], [(1, 2), (2, 1), (3, 99), (5, 5)])
-  expect moves_of(preferring(seven_states(), wishes)) is [(1, 0), (3, 0 | 1 | 2), (4, 5 | 6)]
+  preferred = each<List<(Int, Int)>>([(3, 4), (4, 3)], [(1, 2), (2, 1), (3, 99), (5, 5)])
+  expect moves_of(preferring(seven_states(), preferred)) is [(1, 0), (3, 0 | 1 | 2), (4, 5 | 6)]
 }
 
 test "a preference isn't asked where play is over, or twice" {

@@ -6,10 +6,10 @@ import ./helpers { Choices }
 import ./model { Goal, Model, State }
 
 // A game, and a preference for each state.
-data Wishful { model: Model, preferred: Choices }
+data Sample { model: Model, preferred: Choices }
 
 // Most preferences are legal moves. The rest are missing, or go anywhere, even to no state.
-fn Wishful.random(edit rng: random.Rng, goal: Goal, size: Size) -> Wishful {
+fn Sample.random(edit rng: random.Rng, goal: Goal, size: Size) -> Sample {
   model = Model.random(edit rng, goal, size)
   preferred = model.states.map(state => match rng.below(6) {
     0 => none
@@ -17,20 +17,20 @@ fn Wishful.random(edit rng: random.Rng, goal: Goal, size: Size) -> Wishful {
     else => copy rng.choice(state.moves)
   })
 
-  Wishful { model, preferred }
+  Sample { model, preferred }
 }
 
-fn Wishful.solve(self) -> Solution<Int> {
+fn Sample.solve(self) -> Solution<Int> {
   @model.game().solve_preferring(state => @preferred[state])
 }
 
-fn Wishful.moves_in(self, solution: Solution<Int>) -> Choices {
+fn Sample.moves_in(self, solution: Solution<Int>) -> Choices {
   List.filled_by(@preferred.size, state => solution.winning_move(state))
 }
 
 // The states that the player owns and wins, where they prefer a legal move to a state that they
 // win.
-fn Wishful.usable(self, player: Player) -> List<Int> {
+fn Sample.usable(self, player: Player) -> List<Int> {
   won = @model.game().solve().region(player)
   won.filter(state => {
     State { owner, moves, .. } = @model.states[state]
@@ -43,7 +43,7 @@ fn Wishful.usable(self, player: Player) -> List<Int> {
 }
 
 // Whether any strategy that makes the preferred moves of these states wins from the start.
-fn Wishful.can_win(self, player: Player, kept: [Int], start: Int) -> Bool {
+fn Sample.can_win(self, player: Player, kept: [Int], start: Int) -> Bool {
   var strategies: List<Choices> = [[]]
   for state, State { owner, moves, .. } in @model.states {
     options: Choices = if kept.has(state) {
@@ -64,9 +64,9 @@ test "whatever is preferred, each state has the same winner, who beats every opp
   goal = each(Goal.all)
   var rng = random.new(1)
   for round in 0..2000 {
-    wishful = Wishful.random(edit rng, goal, round % 12)
-    (model, solution) = (wishful.model, wishful.solve())
-    (plain, strategy) = (model.game().solve(), wishful.moves_in(solution))
+    sample = Sample.random(edit rng, goal, round % 12)
+    (model, solution) = (sample.model, sample.solve())
+    (plain, strategy) = (model.game().solve(), sample.moves_in(solution))
 
     model.game().check(solution)
     for state, State { owner, .. } in model.states {
@@ -81,12 +81,12 @@ test "a preferred move is made wherever its owner can win by making all of their
   goal = each(Goal.all)
   var rng = random.new(2)
   for round in 0..2000 {
-    wishful = Wishful.random(edit rng, goal, round % 9)
-    made = wishful.moves_in(wishful.solve())
+    sample = Sample.random(edit rng, goal, round % 9)
+    made = sample.moves_in(sample.solve())
     for player in Player.all {
-      usable = wishful.usable(player)
+      usable = sample.usable(player)
       for state in usable {
-        expect made[state] == wishful.preferred[state] or not wishful.can_win(player, usable, state)
+        expect made[state] == sample.preferred[state] or not sample.can_win(player, usable, state)
       }
     }
   }
@@ -96,13 +96,13 @@ test "no preference that's passed over could have been made along with those tha
   goal = each(Goal.all)
   var rng = random.new(4)
   for round in 0..4000 {
-    wishful = Wishful.random(edit rng, goal, 4 + round % 8)
-    made = wishful.moves_in(wishful.solve())
+    sample = Sample.random(edit rng, goal, 4 + round % 8)
+    made = sample.moves_in(sample.solve())
     for player in Player.all {
-      usable = wishful.usable(player)
-      kept = usable.filter(state => made[state] == wishful.preferred[state])
+      usable = sample.usable(player)
+      kept = usable.filter(state => made[state] == sample.preferred[state])
       for state in usable {
-        expect kept.has(state) or not wishful.can_win(player, kept + [state], state)
+        expect kept.has(state) or not sample.can_win(player, kept + [state], state)
       }
     }
   }

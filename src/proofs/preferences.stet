@@ -36,42 +36,42 @@ pub spec fn is_usable(
     and winners.get(to) == player
 }
 
-// The wishes are just the player's usable preferred moves.
+// `usable` has just the player's usable preferred moves.
 spec fn are_usable(
   game: Game,
   winners: [Player],
   preferred: [u32?],
   player: Player,
-  wishes: [u32?],
+  usable: [u32?],
 ) -> Bool {
-  wishes.size == game.state_count() and every state, wish in wishes {
+  usable.size == game.state_count() and every state, move in usable {
     if is_usable(game, winners, preferred, player, state) {
-      preferred.get(state) == some(wish)
+      preferred.get(state) == some(move)
     } else {
-      wish is none
+      move is none
     }
   }
 }
 
-// Each wish is made if the player can win from its state while making all of them.
-spec fn is_granted(game: Game, player: Player, solution: Solution, wishes: [u32?]) -> Bool {
-  every state, wish in wishes {
-    if wish is not none and can_win_with(game, player, wishes, state) {
-      solution.choices.get(state) == some(wish)
+// Each preferred move is made if the player can win from its state while making all of them.
+spec fn makes_winnable(game: Game, player: Player, solution: Solution, preferred: [u32?]) -> Bool {
+  every state, move in preferred {
+    if move is not none and can_win_with(game, player, preferred, state) {
+      solution.choices.get(state) == some(move)
     }
   }
 }
 
-spec fn can_win_with(game: Game, player: Player, wishes: [u32?], start: Int) -> Bool {
+spec fn can_win_with(game: Game, player: Player, preferred: [u32?], start: Int) -> Bool {
   opaque
 
   any strategy: List<u32?> {
-    makes_all(strategy, wishes) and plays.wins_from(game, player, strategy, start)
+    makes_all(strategy, preferred) and plays.wins_from(game, player, strategy, start)
   }
 }
 
-spec fn makes_all(strategy: [u32?], wishes: [u32?]) -> Bool {
-  every state, wish in wishes { wish is none or strategy.get(state) == some(wish) }
+spec fn makes_all(strategy: [u32?], preferred: [u32?]) -> Bool {
+  every state, move in preferred { move is none or strategy.get(state) == some(move) }
 }
 
 spec fn leaves_opponent(game: Game, player: Player, before: Solution, after: Solution) -> Bool {
@@ -88,56 +88,57 @@ spec fn is_sound(game: Game, solution: Solution) -> Bool {
 }
 
 // Each is a move that can be played from its state.
-pub spec fn are_legal(game: Game, wishes: [u32?]) -> Bool {
-  wishes.size == game.state_count() and every state, wish in wishes {
-    if wish is some(to) {
+pub spec fn are_legal(game: Game, preferred: [u32?]) -> Bool {
+  preferred.size == game.state_count() and every state, move in preferred {
+    if move is some(to) {
       plays.has_move(game, state, to) and not plays.is_over(game, state)
     }
   }
 }
 
-spec fn are_wishes_of(game: Game, player: Player, wishes: [u32?]) -> Bool {
-  are_legal(game, wishes)
-    and every state, wish in wishes { wish is none or game.arena.owners[state] == player }
+// Each is legal, and is from one of the player's own states.
+spec fn are_moves_of(game: Game, player: Player, preferred: [u32?]) -> Bool {
+  are_legal(game, preferred)
+    and every state, move in preferred { move is none or game.arena.owners[state] == player }
 }
 
-spec fn moves_left(game: Game, wishes: [u32?], state: Int) -> [u32] {
-  if wishes.get(state) is some(some(to)) { return [to] }
+spec fn moves_left(game: Game, preferred: [u32?], state: Int) -> [u32] {
+  if preferred.get(state) is some(some(to)) { return [to] }
   if plays.is_state(game, state) { game.arena.moves.successors(state) } else { [] }
 }
 
-spec fn is_narrowed(narrow: Game, game: Game, wishes: [u32?]) -> Bool {
+spec fn is_narrowed(narrow: Game, game: Game, preferred: [u32?]) -> Bool {
   narrow.arena.owners == game.arena.owners
     and identical(narrow.goal, game.goal)
     and every state in 0..game.state_count() {
-      narrow.arena.moves.successors(state) == moves_left(game, wishes, state)
+      narrow.arena.moves.successors(state) == moves_left(game, preferred, state)
     }
 }
 
-// `choices` are those of `wishful` where the player wins the narrow game, and else those of
+// `choices` are those of `narrow_solution` where the player wins the narrow game, and else those of
 // `before`.
 spec data Switch {
   game: Game,
   narrow: Game,
   player: Player,
-  wishes: List<u32?>,
+  tried: List<u32?>,
   before: Solution,
-  wishful: Solution,
+  narrow_solution: Solution,
   choices: List<u32?>,
 }
 
-spec fn Switch.is_won(self, state: Int) -> Bool { @wishful.winners.get(state) == @player }
+spec fn Switch.is_won(self, state: Int) -> Bool { @narrow_solution.winners.get(state) == @player }
 
 spec fn Switch.is_valid(self) -> Bool {
-  are_wishes_of(@game, @player, @wishes)
-    and is_narrowed(@narrow, @game, @wishes)
+  are_moves_of(@game, @player, @tried)
+    and is_narrowed(@narrow, @game, @tried)
     and is_sound(@game, @before)
-    and is_sound(@narrow, @wishful)
-    and plays.keeps_winners(@narrow, @wishful)
+    and is_sound(@narrow, @narrow_solution)
+    and plays.keeps_winners(@narrow, @narrow_solution)
     and @choices.size == @game.state_count()
     and every state, choice in @choices {
       if @game.arena.owners[state] == @player and @is_won(state) {
-        choice == @wishful.choices[state]
+        choice == @narrow_solution.choices[state]
       } else {
         choice == @before.choices[state]
       }
@@ -182,7 +183,7 @@ proof fn Switch.wins(self, winner: Player, start: Int) {
     }
   } by {
     if winner == @player and play.find_where(state => @is_won(state)) is some(entry) {
-      @wishful_play_goes_well(play, entry)
+      @switched_play_goes_well(play, entry)
     } else {
       @plain_play_goes_well(winner, play)
     }
@@ -202,7 +203,7 @@ proof fn Switch.plain_play_goes_well(self, winner: Player, play: [Int]) {
 }
 
 // Once a play gets to where the player wins the narrow game, it stays there, and so do its loops.
-proof fn Switch.wishful_play_goes_well(self, play: [Int], entry: Int) {
+proof fn Switch.switched_play_goes_well(self, play: [Int], entry: Int) {
   require @is_valid(), plays.is_play(@game, @player, @choices, play), 0 <= entry < play.size
   require @is_won(play[entry]), every at in 0..entry { not @is_won(play[at]) }
   require play.size <= plays.max_list_size
@@ -212,60 +213,60 @@ proof fn Switch.wishful_play_goes_well(self, play: [Int], entry: Int) {
   prove every step in 1..rest.size {
     if @is_won(rest[step - 1]) {
       @is_won(rest[step])
-        and plays.allows(@narrow, @player, @wishful.choices, rest[step - 1], rest[step])
+        and plays.allows(@narrow, @player, @narrow_solution.choices, rest[step - 1], rest[step])
     }
   } by {
     @holds_on(rest[step - 1], rest[step])
   }
 
   prove every step in 0..rest.size { @is_won(rest[step]) }
-  prove plays.is_play(@narrow, @player, @wishful.choices, rest)
-  prove plays.wins_from(@narrow, @player, @wishful.choices, rest[0])
-  prove plays.goes_well(@narrow, @player, @wishful.choices, rest)
+  prove plays.is_play(@narrow, @player, @narrow_solution.choices, rest)
+  prove plays.wins_from(@narrow, @player, @narrow_solution.choices, rest[0])
+  prove plays.goes_well(@narrow, @player, @narrow_solution.choices, rest)
 }
 
 proof fn Switch.holds_on(self, from: Int, to: Int) {
   require @is_valid(), @is_won(from)
   claim plays.can_stand_at(@game, @player, @choices, from)
   claim if plays.allows(@game, @player, @choices, from, to) {
-    @is_won(to) and plays.allows(@narrow, @player, @wishful.choices, from, to)
+    @is_won(to) and plays.allows(@narrow, @player, @narrow_solution.choices, from, to)
   }
 
-  prove plays.is_play(@narrow, @player, @wishful.choices, [from])
+  prove plays.is_play(@narrow, @player, @narrow_solution.choices, [from])
 }
 
-// A strategy that makes every wish wins the narrow game too, so the player switches there.
-proof fn switch_grants(switch: Switch, after: Solution) {
+// A strategy that makes every tried move wins the narrow game too, so the player switches there.
+proof fn switch_makes_winnable(switch: Switch, after: Solution) {
   require switch.is_valid(), after.choices == switch.choices
-  claim is_granted(switch.game, switch.player, after, switch.wishes)
-  claim every state, wish in switch.wishes {
-    if wish is not none and switch.is_won(state) { after.choices[state] == wish }
+  claim makes_winnable(switch.game, switch.player, after, switch.tried)
+  claim every state, move in switch.tried {
+    if move is not none and switch.is_won(state) { after.choices[state] == move }
   }
 
-  prove every state, wish in switch.wishes {
-    if wish is not none and switch.is_won(state) { after.choices[state] == wish }
+  prove every state, move in switch.tried {
+    if move is not none and switch.is_won(state) { after.choices[state] == move }
   } by {
-    prove plays.is_play(switch.narrow, switch.player, switch.wishful.choices, [state])
+    prove plays.is_play(switch.narrow, switch.player, switch.narrow_solution.choices, [state])
   }
 
-  prove every state in 0..switch.wishes.size {
-    if can_win_with(switch.game, switch.player, switch.wishes, state) { switch.is_won(state) }
+  prove every state in 0..switch.tried.size {
+    if can_win_with(switch.game, switch.player, switch.tried, state) { switch.is_won(state) }
   } by {
     prove every strategy: List<u32?> {
-      if makes_all(strategy, switch.wishes)
+      if makes_all(strategy, switch.tried)
           and plays.wins_from(switch.game, switch.player, strategy, state) {
         switch.is_won(state)
       }
     } by {
       switch.wins_narrow(strategy, state)
-      one_player_wins(switch.narrow, switch.player, strategy, switch.wishful.choices, state)
+      one_player_wins(switch.narrow, switch.player, strategy, switch.narrow_solution.choices, state)
     }
   }
 }
 
 proof fn Switch.wins_narrow(self, strategy: [u32?], start: Int) {
-  require are_wishes_of(@game, @player, @wishes), is_narrowed(@narrow, @game, @wishes)
-  require makes_all(strategy, @wishes), plays.wins_from(@game, @player, strategy, start)
+  require are_moves_of(@game, @player, @tried), is_narrowed(@narrow, @game, @tried)
+  require makes_all(strategy, @tried), plays.wins_from(@game, @player, strategy, start)
   claim plays.wins_from(@narrow, @player, strategy, start)
 
   prove every play: List<Int> {
@@ -280,15 +281,15 @@ proof fn Switch.wins_narrow(self, strategy: [u32?], start: Int) {
   }
 }
 
-proof fn granted_is_followed(
+proof fn usable_ones_are_followed(
   game: Game,
   solution: Solution,
   preferred: [u32?],
   player: Player,
-  wishes: [u32?],
+  usable: [u32?],
 ) {
-  require are_usable(game, solution.winners, preferred, player, wishes),
-    is_granted(game, player, solution, wishes)
+  require are_usable(game, solution.winners, preferred, player, usable),
+    makes_winnable(game, player, solution, usable)
   claim is_followed(game, solution, preferred, player)
 }
 

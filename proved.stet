@@ -10,7 +10,7 @@ pub proof fn only_one_player_wins(game: Game, heros: [u32?], rivals: [u32?], sta
   require is_state(game, start)
   claim not (wins_from(game, :hero, heros, start) and wins_from(game, :rival, rivals, start))
 
-  plays.play_out(game, heros, rivals, [start])
+  plays.never_both_win(game, :hero, heros, rivals, start)
 }
 
 // The laws from here on make the calls that a user would, with any functions at all. They're worded

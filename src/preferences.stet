@@ -4,7 +4,8 @@
 // win. That needn't be a winning move, since such moves can close a loop that the player loses. So
 // preferences are tried by solving a game that has no other moves there.
 //
-// Generic code calls this module, so it has no `proved require` (see AGENTS.md).
+// Generic code calls this module, so a claim that needs a sound solution or legal moves says so
+// with an `if`, and not a `proved require` (see AGENTS.md).
 
 part proofs/preferences
 
@@ -20,11 +21,15 @@ const retry_budget = 5_000_000
 
 // `preferred` has a legal move, or none, for each state.
 pub fn apply(game: Game, plain: Solution, preferred: [u32?]) -> Solution {
-  spec is_valid = is_sound(game, plain) and are_legal(game, preferred)
-  claim if is_valid { is_sound(game, result) and result.winners == plain.winners }
-  claim if is_valid and every move in preferred { move is none } { result == plain }
-  claim if is_valid {
-    is_followed(game, result, preferred, :hero) and is_followed(game, result, preferred, :rival)
+  // Preferences change no winner, and without any they change nothing.
+  claim result.winners == plain.winners
+  claim if every move in preferred { move is none } { result == plain }
+
+  // Each winner still can't be beaten, and makes their preferred moves wherever those all win.
+  claim if is_sound(game, plain) and are_legal(game, preferred) {
+    is_sound(game, result)
+      and is_followed(game, result, preferred, :hero)
+      and is_followed(game, result, preferred, :rival)
   }
 
   heros = usable_preferences(game, :hero, plain, preferred)
@@ -33,7 +38,7 @@ pub fn apply(game: Game, plain: Solution, preferred: [u32?]) -> Solution {
   solution = make_most(game, :rival, halfway, rivals)
 
   // Making the rival's preferences changed none of the hero's moves, so both players' stand.
-  proof if is_valid {
+  proof if is_sound(game, plain) and are_legal(game, preferred) {
     usable_ones_are_followed(game, solution, preferred, :hero, heros)
     usable_ones_are_followed(game, solution, preferred, :rival, rivals)
   }
@@ -48,10 +53,9 @@ fn usable_preferences(
   solution: Solution,
   preferred: [u32?],
 ) -> List<u32?> {
-  spec is_valid = is_sound(game, solution) and are_legal(game, preferred)
-  claim if is_valid { are_moves_of(game, player, result) }
-  claim if is_valid {
+  claim if are_legal(game, preferred) {
     are_usable(game, solution.winners, preferred, player, result)
+      and are_moves_of(game, player, result)
   }
 
   List<u32?>.filled_by(preferred.size, state => {
@@ -64,15 +68,13 @@ fn usable_preferences(
 // Makes all the player's usable preferences if that wins, and otherwise all but some that are on
 // losing loops.
 fn make_most(game: Game, player: Player, take solution: Solution, usable: [u32?]) -> Solution {
-  spec is_valid = is_sound(game, old solution) and are_moves_of(game, player, usable)
-  claim if is_valid {
-    is_sound(game, result) and result.winners == (old solution).winners
-  }
+  // Only the player's own moves change, and none does if they have no preference.
+  claim changes_only_moves_of(game, player, old solution, result)
+  claim if every move in usable { move is none } { result == old solution }
 
-  claim if is_valid and every move in usable { move is none } { result == old solution }
-  claim if is_valid {
-    makes_winnable(game, player, result, usable)
-      and leaves_opponent(game, player, old solution, result)
+  // They still can't be beaten, and make their preferred moves wherever those all win.
+  claim if is_sound(game, old solution) and are_moves_of(game, player, usable) {
+    is_sound(game, result) and makes_feasible(game, player, result, usable)
   }
 
   if passed_over(solution, usable).is_empty() { return solution }
@@ -108,18 +110,16 @@ fn try_making(
   usable: [u32?],
   is_tried: fn(Size) -> Bool,
 ) -> Solution {
-  spec is_valid = is_sound(game, solution) and are_moves_of(game, player, usable)
-  claim if is_valid {
-    is_sound(game, result) and result.winners == solution.winners
-  }
+  claim changes_only_moves_of(game, player, solution, result)
 
-  claim if is_valid { leaves_opponent(game, player, solution, result) }
-  claim if is_valid and makes_winnable(game, player, solution, usable) {
-    makes_winnable(game, player, result, usable)
-  }
-
-  claim if is_valid and every state in 0..usable.size { is_tried(state) } {
-    makes_winnable(game, player, result, usable)
+  // The player still can't be beaten. Once every preference has been tried, they make their
+  // preferred moves wherever those all win, and no later try undoes that.
+  claim if is_sound(game, solution) and are_moves_of(game, player, usable) {
+    tries_all = every state in 0..usable.size { is_tried(state) }
+    is_sound(game, result)
+      and if makes_feasible(game, player, solution, usable) or tries_all {
+        makes_feasible(game, player, result, usable)
+      }
   }
 
   tried = List<u32?>.filled_by(usable.size, state => {
@@ -144,9 +144,9 @@ fn try_making(
     choices: after.choices,
   }
 
-  proof if is_valid {
+  proof if is_sound(game, solution) and are_moves_of(game, player, usable) {
     switch_is_sound(switch, after)
-    switch_makes_winnable(switch, after)
+    switch_makes_feasible(switch, after)
   }
 
   after

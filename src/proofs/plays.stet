@@ -120,8 +120,27 @@ pub proof fn more_choices_reach_more(
   }
 }
 
+// A player and their opponent can't both win from one state, whatever their strategies.
+pub proof fn never_both_win(
+  game: Game,
+  player: Player,
+  theirs: [u32?],
+  others: [u32?],
+  start: Int,
+) {
+  require is_state(game, start)
+  claim not (wins_from(game, player, theirs, start)
+    and wins_from(game, player.opponent(), others, start))
+
+  if player == :hero {
+    play_out(game, theirs, others, [start])
+  } else {
+    play_out(game, others, theirs, [start])
+  }
+}
+
 // Plays the strategies against each other until the play ends or repeats a state. One loses there.
-pub proof fn play_out(game: Game, heros: [u32?], rivals: [u32?], play: [Int]) {
+proof fn play_out(game: Game, heros: [u32?], rivals: [u32?], play: [Int]) {
   require is_play(game, :hero, heros, play), is_play(game, :rival, rivals, play)
   require play[..play.size - 1].all_distinct(state => state)
   claim not (wins_from(game, :hero, heros, play[0]) and wins_from(game, :rival, rivals, play[0]))

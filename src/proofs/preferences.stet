@@ -53,8 +53,9 @@ spec fn are_usable(
   }
 }
 
-// Each preferred move is made if the player can win from its state while making all of them.
-spec fn makes_winnable(game: Game, player: Player, solution: Solution, preferred: [u32?]) -> Bool {
+// The solution makes each preferred move that's feasible, which means that the player can win from
+// its state while making all of them.
+spec fn makes_feasible(game: Game, player: Player, solution: Solution, preferred: [u32?]) -> Bool {
   every state, move in preferred {
     if move is not none and can_win_with(game, player, preferred, state) {
       solution.choices.get(state) == some(move)
@@ -74,8 +75,14 @@ spec fn makes_all(strategy: [u32?], preferred: [u32?]) -> Bool {
   every state, move in preferred { move is none or strategy.get(state) == some(move) }
 }
 
-spec fn leaves_opponent(game: Game, player: Player, before: Solution, after: Solution) -> Bool {
-  every state, owner in game.arena.owners {
+// Every winner is the same, and so is every move of the opponent's.
+spec fn changes_only_moves_of(
+  game: Game,
+  player: Player,
+  before: Solution,
+  after: Solution,
+) -> Bool {
+  after.winners == before.winners and every state, owner in game.arena.owners {
     owner == player or after.choices.get(state) == before.choices.get(state)
   }
 }
@@ -115,8 +122,8 @@ spec fn is_narrowed(narrow: Game, game: Game, preferred: [u32?]) -> Bool {
     }
 }
 
-// `choices` are those of `narrow_solution` where the player wins the narrow game, and else those of
-// `before`.
+// `narrow` has only the `tried` moves where there are any. `choices` are those of `narrow_solution`
+// where the player wins that game, and else those of `before`.
 spec data Switch {
   game: Game,
   narrow: Game,
@@ -160,16 +167,8 @@ proof fn switch_is_sound(switch: Switch, after: Solution) {
   } by {
     // The player wins the real game from there too, so the state can't be the opponent's.
     switch.wins(switch.player, state)
-    one_player_wins(switch.game, switch.player, switch.choices, switch.choices, state)
+    plays.never_both_win(switch.game, switch.player, switch.choices, switch.choices, state)
   }
-}
-
-proof fn one_player_wins(game: Game, player: Player, theirs: [u32?], others: [u32?], start: Int) {
-  require plays.is_state(game, start), plays.wins_from(game, player, theirs, start)
-  claim not plays.wins_from(game, player.opponent(), others, start)
-
-  plays.play_out(game, theirs, others, [start])
-  plays.play_out(game, others, theirs, [start])
 }
 
 proof fn Switch.wins(self, winner: Player, start: Int) {
@@ -236,9 +235,9 @@ proof fn Switch.holds_on(self, from: Int, to: Int) {
 }
 
 // A strategy that makes every tried move wins the narrow game too, so the player switches there.
-proof fn switch_makes_winnable(switch: Switch, after: Solution) {
+proof fn switch_makes_feasible(switch: Switch, after: Solution) {
   require switch.is_valid(), after.choices == switch.choices
-  claim makes_winnable(switch.game, switch.player, after, switch.tried)
+  claim makes_feasible(switch.game, switch.player, after, switch.tried)
   claim every state, move in switch.tried {
     if move is not none and switch.is_won(state) { after.choices[state] == move }
   }
@@ -259,7 +258,9 @@ proof fn switch_makes_winnable(switch: Switch, after: Solution) {
       }
     } by {
       switch.wins_narrow(strategy, state)
-      one_player_wins(switch.narrow, switch.player, strategy, switch.narrow_solution.choices, state)
+      plays.never_both_win(
+        switch.narrow, switch.player, strategy, switch.narrow_solution.choices, state,
+      )
     }
   }
 }
@@ -289,7 +290,7 @@ proof fn usable_ones_are_followed(
   usable: [u32?],
 ) {
   require are_usable(game, solution.winners, preferred, player, usable),
-    makes_winnable(game, player, solution, usable)
+    makes_feasible(game, player, solution, usable)
   claim is_followed(game, solution, preferred, player)
 }
 

@@ -18,9 +18,10 @@ pub data Arena { owners: List<Player>, moves: Graph }
     moves.targets.all(target => target < owners.size),
     every state in 0..owners.size { moves.first_edge(state) <= moves.first_edge(state + 1) }
 
-// An arena's moves, without those from the states where play is over. It suits any kind of game.
-pub data PlayableMoves { arena: Frozen<Arena>, is_over: List<Bool> }
-  where is_over.size == arena.owners.size
+// An arena's moves, without those from the states where a goal or a result stops the play. It suits
+// any kind of game.
+pub data PlayableMoves { arena: Frozen<Arena>, is_stop: List<Bool> }
+  where is_stop.size == arena.owners.size
 
 pub fn PlayableMoves.state_count(self) -> Size { @arena.owners.size }
 
@@ -28,7 +29,7 @@ pub fn PlayableMoves.moves_from(self, state: Size) -> [u32] {
   require state < @state_count()
 
   moves = @arena.moves.successors(state)
-  if @is_over[state] { moves[..0] } else { moves }
+  if @is_stop[state] { moves[..0] } else { moves }
 }
 
 pub type GameResult = won_by(Player) | drawn
@@ -71,8 +72,14 @@ pub fn Game.winner_at(self, state: Size) -> Player? {
 }
 
 pub fn Game.playable_moves(self) -> PlayableMoves {
-  is_over = List.filled_by(@state_count(), state => @winner_at(state) is not none)
-  PlayableMoves { arena: @arena, is_over }
+  is_stop = match @goal {
+    :reach(is_target) => is_target
+    :stay_safe(is_safe) => is_safe.map(safe => not safe)
+    :parity(priorities) => List.filled(priorities.size, false)
+    :results(results, _) => results.map(given => given is not none)
+  }
+
+  PlayableMoves { arena: @arena, is_stop }
 }
 
 // An endless play is won by the player whom its highest recurring priority favors. That covers the
@@ -119,8 +126,7 @@ pub fn DrawGame.result_at(self, state: Size) -> GameResult? {
 }
 
 pub fn DrawGame.playable_moves(self) -> PlayableMoves {
-  is_over = List.filled_by(@state_count(), state => @result_at(state) is not none)
-  PlayableMoves { arena: @arena, is_over }
+  PlayableMoves { arena: @arena, is_stop: @results.map(given => given is not none) }
 }
 
 // A win has its winner and its distance.

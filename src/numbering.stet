@@ -36,8 +36,9 @@ fn are_states(choices: [u32?], count: Size) -> Bool {
   choices.all(choice => if choice is some(state) { state < count } else { true })
 }
 
-// Where a state's choice leads. It's none if it has no choice, or isn't one of the states.
-fn chosen_move<S: Ordered + Copy + Owned>(states: [S], choices: [u32?], state: S) -> S? {
+// Where a state's choice leads. It's none if it has no choice, or isn't one of the states. Without
+// `inline`, looking up a move takes twice as long.
+inline fn chosen_move<S: Ordered + Copy + Owned>(states: [S], choices: [u32?], state: S) -> S? {
   states[try choices[try number_of(states, state)]]
 }
 

@@ -26,8 +26,12 @@ pub fn Predecessors.new(playable: PlayableMoves) -> Predecessors {
   claim result.are_of(playable)
 
   count = playable.state_count()
-  offsets = running_totals(in_degrees(playable))
-  var sources = List.filled(offsets[count], u32(0)), ends = copy offsets[..count]
+  degrees = in_degrees(playable)
+  offsets = running_totals(degrees)
+
+  // Where each state's next source goes. It takes over the memory of `degrees`.
+  var sources = List.filled(offsets[count], u32(0)), ends = degrees
+  ends.copy_from(offsets[..count])
   for from in 0..count {
     invariant every to in 0..count {
       offsets[to] <= ends[to] <= offsets[to + 1]

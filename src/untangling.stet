@@ -1,6 +1,8 @@
 // Chooses which of a player's preferences to give up, when together they close loops that the
 // player loses. It only proposes, so a slip here could cost a preference, but not a win.
 
+part cutting
+
 import graph { Graph }
 import ./numbered { Game, Player, Solution, favored_by }
 import ./predecessors { Predecessors }
@@ -24,20 +26,13 @@ type Tangle {
   // Its moves are what the player can fall back on.
   solution: read Solution,
   predecessors: Predecessors,
+  // The preferences that haven't been given up.
   kept: List<u32?>,
   order: List<u32>,
   // Where each state is in `order`. The opponent's states count as coming after it.
   positions: List<u32>,
   // The parts of `order` that may still have losing loops. No fallback leads past one's end.
   ranges: List<(Size, Size)>,
-  // The states that are still to be placed, in the range that's being worked on.
-  next: Size = 0,
-  end: Size = 0,
-  // During `cut`, how many of an opponent's state's moves go to states that aren't placed.
-  escapes: List<Size>,
-  // During `cut`, whether a state may give up its preference, and those that may have a way to.
-  is_loose: List<Bool>,
-  due: List<u32> = [],
 }
 
 fn Tangle.new(game: Game, player: Player, solution: Solution, usable: [u32?]) -> Tangle {
@@ -56,8 +51,6 @@ fn Tangle.new(game: Game, player: Player, solution: Solution, usable: [u32?]) ->
     ranges: [(0, order.size)],
     order,
     positions,
-    escapes: List.filled(count, 0),
-    is_loose: List.filled(count, false),
   }
 }
 
@@ -80,125 +73,50 @@ fn Tangle.graph_of(self, start: Size, end: Size, moves: Moves) -> Graph {
   })
 }
 
-// Sorts a range into strongly connected components, and deals with those that have losing loops.
+// Sorts a range into strongly connected components, and deals with those that have loops.
 fn Tangle.split(edit self, start: Size, end: Size) {
-  members = copy @order[start..end]
-  for state in members {
+  // A move to a later state isn't safe, and no split of this range can make it so.
+  for state in @order[start..end] {
     if @kept[state] is some(to) and @positions[to] >= end { @kept[state] = none }
   }
 
+  // A component comes after all those that it can reach.
   moves = @graph_of(start, end, :both)
   components = moves.strongly_connected_components()
-  @next = start
+  @rearrange(start, components.order.map(node => @order[start + node]))
+
+  var first = start
   for component in 0..components.count {
     nodes = components.members(component)
-    states = nodes.map(node => members[node])
-    (first, last) = (@next, @next + states.size)
-    @end = last
-
-    priorities = states.map(state => @game.priority(state))
-    worst = priorities.filter(priority => favored_by(priority) != @player).max()
-    if worst is some(highest) and moves.is_on_cycle(components, nodes[0]) {
-      // The player wins any loop through a state that outranks all the opponent's.
-      @place_all(states.filter(state => @game.priority(state) > highest))
-      rest = @next
-      @place_all(states)
-      if rest > first { @ranges.push((rest, last)) } else { @cut(first, last) }
-    } else {
-      @place_all(states)
-    }
+    if moves.is_on_cycle(components, nodes[0]) { @break_losing_loops(first, first + nodes.size) }
+    first += nodes.size
   }
 }
 
-// Orders a component whose highest priority favors the opponent. It works back from the earlier
-// states, as an attractor does, and gives up a preference only when it can get no further.
-fn Tangle.cut(edit self, start: Size, end: Size) {
-  members = copy @order[start..end]
-  deepest_first = @graph_of(start, end, :preferred).postorder(List.filled_by(members.size, n => n))
-  blocks = @graph_of(start, end, :fallback).strongly_connected_components()
+// Reorders a component, and adds the parts of it that may still have losing loops to `ranges`.
+fn Tangle.break_losing_loops(edit self, start: Size, end: Size) {
+  states = @order[start..end]
+  priorities = states.map(state => @game.priority(state))
+  worst = priorities.filter(priority => favored_by(priority) != @player).max() else return
 
-  @next = start
-  for state in members {
-    @escapes[state] = @game.arena.moves.successors(state).size
-    @is_loose[state] = false
-  }
-
-  for state in members {
-    for to in @game.arena.moves.successors(state) {
-      if @positions[to] < start { @notice(state, to) }
-    }
-  }
-
-  @spread(start)
-
-  // A preference that only leads to a loop comes after those that are on it, so it's likely to be
-  // kept.
-  for state in deepest_first.map(node => members[node]) {
-    if @kept[state] is none or @kept[state] == @solution.choices[state] { continue }
-
-    @is_loose[state] = true
-    @due.push(state)
-    @spread(@next)
-  }
-
-  // What's left can only be won by going around a loop, and the fallbacks have those.
-  for block in 0..blocks.count {
-    first = @next
-    @place_all(blocks.members(block).map(node => members[node]))
-    if @next > first { @ranges.push((first, @next)) }
-    @spread(first)
+  // The player wins any loop through a state that outranks all the opponent's.
+  top = states.filter(state => @game.priority(state) > worst)
+  if top.is_empty() {
+    Cut { order, given_up, ranges } = cut(self, start, end)
+    @rearrange(start, order)
+    for state in given_up { @kept[state] = none }
+    @ranges.append(ranges)
+  } else {
+    rest = states.filter(state => @game.priority(state) <= worst)
+    @ranges.push((end - rest.size, end))
+    @rearrange(start, top + rest)
   }
 }
 
-// Follows up the states that were placed from `start` on, until nothing more can be placed.
-fn Tangle.spread(edit self, start: Size) {
-  var searched = start
-  loop {
-    while searched < @next {
-      to = @order[searched]
-      for from in copy @predecessors.of_state(to) { @notice(from, to) }
-      searched += 1
-    }
-
-    state = @due.pop() else return
-    if @is_unplaced(state) and @has_way_out(state) {
-      @kept[state] = none
-      @place(state)
-    }
+// Gives the range that begins at `start` a new order of the same states.
+fn Tangle.rearrange(edit self, start: Size, states: [u32]) {
+  for offset, state in states {
+    @order[start + offset] = state
+    @positions[state] = u32(start + offset)
   }
-}
-
-// Takes in a move to a state that's been placed.
-fn Tangle.notice(edit self, from: u32, to: u32) {
-  if not @is_unplaced(from) { return }
-
-  if @game.arena.owners[from] != @player {
-    @escapes[from] -= 1
-    if @escapes[from] == 0 { @place(from) }
-  } else if @kept[from] is none or @kept[from] == to {
-    @place(from)
-  } else if @is_loose[from] {
-    @due.push(from)
-  }
-}
-
-fn Tangle.has_way_out(self, state: u32) -> Bool {
-  @game.arena.moves.successors(state).any(to => @positions[to] < @next)
-}
-
-fn Tangle.is_unplaced(self, state: u32) -> Bool { @next <= @positions[state] < @end }
-
-// Skips those that have been placed already.
-fn Tangle.place_all(edit self, states: [u32]) {
-  for state in states {
-    if @positions[state] >= @next { @place(state) }
-  }
-}
-
-// Swaps a state with the first that isn't placed.
-fn Tangle.place(edit self, state: u32) {
-  displaced = @order[@next]
-  @order.swap(@positions[state], @next)
-  @positions.swap(state, displaced)
-  @next += 1
 }

@@ -4,6 +4,8 @@
 
 import os
 import random
+import re
+import shlex
 import subprocess
 import sys
 import tempfile
@@ -32,6 +34,20 @@ def release(source):
         (app / "src/main.stet").write_text(source)
         report = run(app, "stet", "release", "-v")
         return run(app, "out/main").splitlines(), report
+
+
+def first_block_of_readme(language):
+    return re.search(f"```{language}\n(.*?)```", (PACKAGE / "README.md").read_text(), re.DOTALL)[1]
+
+
+def the_readmes_first_program_runs_as_shown():
+    setup = first_block_of_readme("sh").replace("PATH_TO_GAMES", shlex.quote(str(PACKAGE)))
+    with tempfile.TemporaryDirectory() as parent:
+        run(parent, "sh", "-ec", setup)
+        project = Path(parent, "stones")
+        (project / "src/main.stet").write_text(first_block_of_readme("stet"))
+        done = subprocess.run(["stet", "run"], cwd=project, text=True, stdout=PIPE, check=True)
+    assert done.stdout == first_block_of_readme("text") == "leave 6\nno: [7, 5, 3, 1, 0]\n", done.stdout
 
 
 def a_preference_is_released():
@@ -188,6 +204,7 @@ CALLS
         assert "for these instances" not in line and "this program passes" not in line, line
 
 
+the_readmes_first_program_runs_as_shown()
 a_preference_is_released()
 the_lift_is_released()
 the_packages_proofs_hold_for_an_importer()

@@ -305,6 +305,8 @@ pub fn Game.check_strategy(self, player: Player, region: [S], strategy: fn(S) ->
         visited,
         defeat.play,
       )
+
+      // So the strategy doesn't win from the play's first state.
       defeats.disproves_a_win(@numbered, player, choices, defeat)
     }
 

@@ -56,11 +56,13 @@ fn states_where<S: Ordered + Copy + Owned, Answer>(
   proof states_have_their_numbers(states)
   var listed = List<S>()
   for number, answer in answers {
+    // The list is in order, and has only states that are wanted.
     invariant is_increasing(listed)
     invariant every state in listed {
       any at in 0..number { identical(states[at], state) and is_wanted(answers[at]) }
     }
 
+    // It has all of those so far.
     invariant every at in 0..number {
       if is_wanted(answers[at]) { listed.has(states[at]) }
     }

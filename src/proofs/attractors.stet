@@ -194,9 +194,7 @@ proof fn Solver.moves_become_pending(
   predecessors_match(@game, @predecessors, @order[next])
 
   // The prover is slow to get from a count to `has` by itself.
-  prove every from in sources { moves_from(@game, from).count_of(@order[next]) > 0 } by {
-    prove sources.count_of(from) > 0
-  }
+  prove every from in sources { moves_from(@game, from).count_of(@order[next]) > 0 }
 
   @counts_are_kept(before, end, start)
   @counts_are_kept(before, end, next)

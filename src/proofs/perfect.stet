@@ -111,6 +111,8 @@ pub proof fn some_move_is_best(game: DrawGame, outcomes: [Outcome], state: Int) 
   } else {
     // The owner has no winning move, and not all of their moves lose.
     outcomes_agree(game, outcomes, :hero, state, Int.max_value())
+
+    // The owner may be either player.
     outcomes_agree(game, outcomes, :rival, state, Int.max_value())
   }
 }

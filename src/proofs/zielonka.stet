@@ -235,7 +235,10 @@ proof fn Solver.open_state_is_won(self, player: Player, start: Int, inner: Int, 
   require 0 <= state < @order.size, start <= @at(state) < inner
   claim @is_won(start, @order.size, state)
 
+  // The round opened with its top states and their attractor.
   unfold @is_open(player, start, inner)
+
+  // This state is one or the other.
   cases @is_attracted(player, start, state)
 }
 
